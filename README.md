@@ -1,0 +1,3 @@
+# rotor
+
+A command that places sample tubes around a centrifuge rotor so that their weights cancel exactly.
