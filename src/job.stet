@@ -1,0 +1,21 @@
+// What the lab asks for. Holes are counted from 0 here, and from 1 wherever a person sees them.
+
+pub const max_holes = 1000
+
+// Masses are whole milligrams, so that balance is never a matter of rounding.
+pub type Mass = Int where 1 <= it <= 1_000_000_000
+
+pub data Sample { name: Text, mass: Mass }
+
+pub data Job {
+  is_blocked: List<Bool>,  // One item for each hole.
+  samples: List<Sample>,
+  lightest_dummy: Mass,
+  heaviest_dummy: Mass,
+} where 2 <= is_blocked.size <= max_holes
+
+pub fn Job.holes(self) -> Size { @is_blocked.size }
+
+pub fn Job.usable_holes(self) -> Size { @is_blocked.count(is_blocked => not is_blocked) }
+
+pub fn Job.can_fill_dummy(self, mass: Int) -> Bool { @lightest_dummy <= mass <= @heaviest_dummy }
