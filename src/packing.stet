@@ -1,0 +1,75 @@
+// Finds room for figures so that none has a blocked hole, and no two share a hole.
+import ./budget { Budget }
+import ./figures { corners }
+
+// How many figures are wanted with this prime number of sides.
+pub data Demand { sides: Int, count: Int }
+
+type Packer {
+  demands: [Demand],
+  is_taken: List<Bool>,
+  starts: List<List<Int>>,  // The figures placed so far, for each demand.
+}
+
+// Returns the first hole of each figure, for each demand, or none if they can't all fit. The
+// demands are in order of their sides, from the fewest up.
+pub fn pack(is_blocked: [Bool], demands: [Demand], edit budget: Budget) -> List<List<Int>>? {
+  var packer = Packer { demands, is_taken: is_blocked, starts: demands.map(_ => List<Int>()) }
+  last = demands.size - 1
+  if packer.place(last, packer.free_starts(last), edit budget) { packer.starts } else { none }
+}
+
+// Places the rest of this level's figures among the candidates, and then all the smaller figures.
+// Figures with the same number of sides never cross, so a level's candidates stay free.
+fn Packer.place(edit self, level: Int, candidates: [Int], edit budget: Budget) -> Bool {
+  budget.spend(@is_taken.size * (level + 1))
+  needed = @demands[level].count - @starts[level].size
+  if candidates.size < needed { return false }
+  if level == 0 {
+    @starts[0].extend(candidates[..needed])
+    return true
+  }
+
+  if needed == 0 {
+    return @place(level - 1, @free_starts(level - 1), edit budget)
+  }
+
+  for smaller in 0..level {
+    if @free_starts(smaller).size < @demands[smaller].count { return false }
+  }
+
+  ranked = @least_harmful_first(level, candidates)
+  for at in 0..=ranked.size - needed {
+    @mark(level, ranked[at], true)
+    @starts[level].push(ranked[at])
+    if @place(level, ranked[at + 1..], edit budget) { return true }
+    _ = @starts[level].pop()
+    @mark(level, ranked[at], false)
+  }
+
+  false
+}
+
+// Ranks the candidates by how many of the smallest figures each would leave no room for.
+fn Packer.least_harmful_first(self, level: Int, candidates: [Int]) -> List<Int> {
+  var is_free = List.filled(@is_taken.size / @demands[0].sides, false)
+  for start in @free_starts(0) { is_free[start] = true }
+  candidates.sorted_by(start => @corners(level, start).count(hole => is_free[hole % is_free.size]))
+}
+
+fn Packer.free_starts(self, level: Int) -> List<Int> {
+  var free = List<Int>()
+  for start in 0..@is_taken.size / @demands[level].sides {
+    if not @corners(level, start).any(hole => @is_taken[hole]) { free.push(start) }
+  }
+
+  free
+}
+
+fn Packer.mark(edit self, level: Int, start: Int, is_taken: Bool) {
+  for hole in @corners(level, start) { @is_taken[hole] = is_taken }
+}
+
+fn Packer.corners(self, level: Int, start: Int) -> List<Int> {
+  corners(@is_taken.size, @demands[level].sides, start)
+}

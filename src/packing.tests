@@ -1,0 +1,34 @@
+import ./primes
+
+fn packed(holes: Size, counts: [Int], blocked: [Int] = []) -> List<List<Int>>? {
+  sides = primes.dividing(holes)
+  demands = List.filled_by(sides.size, at => Demand { sides: sides[at], count: counts[at] })
+  var budget = Budget(1_000_000)
+  pack(List.filled_by(holes, hole => blocked.has(hole)), demands, edit budget)
+}
+
+test "a pair and a triangle fit in twelve holes, but always meet in six" {
+  expect packed(12, [1, 1]) == [[1], [0]]
+  expect packed(6, [1, 1]) is none
+}
+
+test "keeps clear of blocked holes" {
+  expect packed(8, [2], blocked: [4, 1]) == [[2, 3]]
+  expect packed(8, [3], blocked: [4, 1]) is none
+}
+
+test "puts a triangle where the pairs are already spoiled" {
+  expect packed(12, [3, 1], blocked: [3]) == [[0, 2, 4], [1]]
+}
+
+test "fits three kinds of figure" { expect packed(30, [1, 1, 1]) == [[2], [1], [0]] }
+
+test "fills a large rotor" {
+  expect packed(96, [33, 10]) is not none
+  expect packed(996, [198, 200, 0]) is not none
+}
+
+test "stops when its steps run out" {
+  var budget = Budget(3)
+  expect pack([false; 4], [Demand { sides: 2, count: 1 }], edit budget) fails _
+}
