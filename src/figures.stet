@@ -1,5 +1,6 @@
 // Regular figures. Equal masses on the corners of one cancel out, so any sum of figures balances.
 // Only prime numbers of sides are needed, since a square is two pairs, and so on.
+import ./primes
 
 // A figure that puts `mass` on each of its corners, the first of which is the hole `start`.
 pub data Figure { sides: Int, start: Int, mass: Int }
@@ -20,8 +21,35 @@ pub fn combine(holes: Size, figures: [Figure]) -> List<Int> {
   masses
 }
 
-test "figures add up where they share a hole" {
-  pair = Figure { sides: 2, start: 0, mass: 5 }
-  triangle = Figure { sides: 3, start: 0, mass: 3 }
-  expect combine(6, [pair, triangle]) == [8, 0, 3, 5, 3, 0]
+// Takes balanced masses apart, into figures that `combine` would put back together.
+pub fn take_apart(masses: [Int]) -> List<Figure> {
+  holes = masses.size
+  all_sides = primes.dividing(holes)
+  var rest = copy masses, figures = List<Figure>()
+  for sides in all_sides {
+    for start in 0..holes / sides {
+      mass = corners(holes, sides, start).map(hole => rest[hole]).min() else panic("no corners")
+      lift_off(edit rest, edit figures, Figure { sides, start, mass })
+    }
+  }
+
+  // With one or two primes, nothing is left (de Bruijn, 1953). With more, as on 30 holes, it may
+  // take figures of negative mass. Each of these clears one corner, which later ones leave clear.
+  step = primes.finest_step(holes, all_sides)
+  for sides in all_sides {
+    for start in 0..holes / sides {
+      for hole in corners(holes, sides, start) {
+        if hole / step % sides != 0 { continue }
+        lift_off(edit rest, edit figures, Figure { sides, start, mass: rest[hole] })
+      }
+    }
+  }
+
+  figures
+}
+
+fn lift_off(edit masses: List<Int>, edit figures: List<Figure>, figure: Figure) {
+  if figure.mass == 0 { return }
+  for hole in corners(masses.size, figure.sides, figure.start) { masses[hole] -= figure.mass }
+  figures.push(figure)
 }

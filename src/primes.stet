@@ -12,6 +12,13 @@ pub fn dividing(n: Int) -> List<Int> {
   found
 }
 
+// Figures with these numbers of sides only ever join holes that are a multiple of this far apart.
+pub fn finest_step(holes: Int, sides: [Int]) -> Int {
+  var step = holes
+  for prime in sides { step /= prime }
+  step
+}
+
 test "finds every prime that divides a number, and nothing else" {
   for n in 1..=1000 {
     var expected = List<Int>()
