@@ -22,3 +22,22 @@ pub fn pulls_cancel(masses: [Int]) -> Bool {
 
   x.abs() + y.abs() <= 1e-12 * F64(masses.sum(mass => mass.abs()))
 }
+
+// Whether the samples balance by themselves, found by trying every way to put them in the holes.
+pub fn can_balance(job: Job) -> Bool {
+  var masses = List.filled(job.is_blocked.size, 0)
+  can_finish(job.is_blocked, job.samples.map(sample => Int(sample.mass)), edit masses)
+}
+
+fn can_finish(is_blocked: [Bool], left: [Int], edit masses: List<Int>) -> Bool {
+  mass = left.first() else return pulls_cancel(masses)
+  for hole in 0..masses.size {
+    if masses[hole] == mass { return false }  // Equal tubes are only tried in one order.
+    if is_blocked[hole] or masses[hole] != 0 { continue }
+    masses[hole] = mass
+    if can_finish(is_blocked, left[1..], edit masses) { return true }
+    masses[hole] = 0
+  }
+
+  false
+}
