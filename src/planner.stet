@@ -1,0 +1,95 @@
+// Runs the searches in order, and has their answer verified.
+import ./figures { Figure, combine }
+import ./job { Job }
+import ./layout { Layout, verify }
+import ./primes
+import ./search { Outcome }
+import ./separate
+import ./stacked
+
+// How the search without dummies failed: it ruled out every layout, or it ran out of steps.
+pub type Setback = ruled_out | stopped_early
+
+pub data Plan {
+  layout: Layout,
+  figures: List<Figure>,
+  setback: Setback?,  // This is none if the search without dummies succeeded.
+}
+
+pub type Refusal = too_many_samples | no_layout(setback: Setback, is_finished: Bool)
+
+// `steps` is the limit for each search.
+pub fn plan(job: Job, steps: Size) -> Plan {
+  claim if succeeds { result.layout.job == job }
+  claim before search_with_dummies(_, _) {
+    search_without_dummies(_, _) returned Outcome { best: none, .. }
+  }
+
+  claim if succeeds and result.layout.dummy_count() > 0 {
+    search_without_dummies(_, _) returned Outcome { best: none, .. }
+  }
+
+  if job.samples.size > job.usable_holes() { fail Refusal.too_many_samples }
+
+  alone = search_without_dummies(job, steps)
+  if alone.best is some(best) {
+    layout = verified(job, best)
+    if layout.dummy_count() > 0 { panic("the search without dummies used one") }
+    return Plan { layout, figures: best, setback: none }
+  }
+
+  setback: Setback = if alone.is_finished { :ruled_out } else { :stopped_early }
+  padded = search_with_dummies(job, steps)
+  best = padded.best else fail Refusal.no_layout(setback, padded.is_finished)
+  Plan { layout: verified(job, best), figures: best, setback }
+}
+
+fn verified(job: Job, figures: [Figure]) -> Layout {
+  claim result.job == job
+
+  verify(job, combine(job.holes(), figures)) catch flaw {
+    panic("a search proposed a layout with this flaw: {flaw}")
+  }
+}
+
+// Separate figures go first, since they're the easiest to check by eye.
+fn search_without_dummies(job: Job, steps: Size) -> Outcome {
+  var outcome = separate.search(job, 0, steps)
+  for sides in stackable_sides(job) {
+    if outcome.best is not none { break }
+    outcome = stacked.search(job, sides, 0, steps)
+  }
+
+  // The last search covers every layout, so if it finished, it doesn't matter whether the others
+  // did.
+  outcome
+}
+
+// Each search has to use fewer dummies than the best before it.
+fn search_with_dummies(job: Job, steps: Size) -> Outcome {
+  var outcome = separate.search(job, job.holes(), steps)
+  for sides in stackable_sides(job) {
+    to_beat = if outcome.best is some(best) {
+      verified(job, best).dummy_count()
+    } else {
+      job.holes()
+    }
+
+    if to_beat == 0 { break }
+    next = stacked.search(job, sides, to_beat - 1, steps)
+    outcome = Outcome {
+      best: next.best else outcome.best,
+      is_finished: outcome.is_finished and next.is_finished,
+    }
+  }
+
+  outcome
+}
+
+// Returns the rotor's two smallest primes, then its three smallest, and so on, since fewer primes
+// make smaller rings, which are quicker to search. With just one prime, no two figures cross, and
+// stacking them adds nothing.
+fn stackable_sides(job: Job) -> List<List<Int>> {
+  sides = primes.dividing(job.holes())
+  List.filled_by(sides.size - 1, at => copy sides[..at + 2])
+}

@@ -1,0 +1,64 @@
+import ./helpers { can_balance, job_of, pulls_cancel }
+
+const enough_steps = 10_000_000
+
+fn dummies_used(job: Job) -> Int { plan(job, enough_steps).layout.dummy_count() }
+
+test "samples that balance get no dummies, even if it takes stacked figures" {
+  expect plan(job_of(12, [7; 5]), enough_steps).setback is none
+  expect dummies_used(job_of(12, [8, 5, 3, 3])) == 0
+}
+
+test "adds a dummy once every layout without one is ruled out" {
+  planned = plan(job_of(12, [7; 11]), enough_steps)
+  expect planned.setback == :ruled_out and planned.layout.dummy_count() == 1
+}
+
+test "stacks figures if that saves dummies" {
+  expect dummies_used(job_of(12, [1000, 1013, 1107, 1451])) == 2
+}
+
+test "fits more unrelated samples than pairs would" {
+  masses = List.filled_by(16, at => 100_000 + at * at * at * at)
+  expect dummies_used(job_of(24, masses)) <= 8
+}
+
+test "refuses what can't be loaded" {
+  expect plan(job_of(4, [7; 4], blocked: [0]), enough_steps) fails :too_many_samples
+  expect plan(job_of(7, [7], blocked: [3]), enough_steps) fails :no_layout(:ruled_out, true)
+}
+
+test "a search that's cut short never rules a layout out" {
+  for steps in 0..200 {
+    setback = plan(job_of(6, [8, 5, 3, 3]), steps).setback catch refusal {
+      expect refusal == :no_layout(:stopped_early, false)
+      continue
+    }
+
+    expect setback != :ruled_out
+  }
+}
+
+type Holes = Int where 2 <= it <= 18
+type SmallMass = Int where 1 <= it <= 5
+type Masses = List<SmallMass> where 1 <= it.size <= 5
+type Hole = Int where 0 <= it < 18
+
+test "uses dummies just when trying everything finds no layout, and the pulls always cancel" (
+  holes: Holes,
+  masses: Masses,
+  blocked: List<Hole>,
+) {
+  job = job_of(holes, masses.map(mass => Int(mass)), blocked.map(hole => Int(hole)))
+  planned = plan(job, enough_steps) catch _ {
+    expect not can_balance(job)
+    return
+  }
+
+  expect (planned.layout.dummy_count() == 0) == can_balance(job)
+  expect pulls_cancel(planned.layout.slots.map(slot => match slot {
+    :empty => 0
+    :sample(index) => Int(masses[index])
+    :dummy(mass) => mass
+  }))
+}
