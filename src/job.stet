@@ -5,6 +5,8 @@ pub const max_holes = 1000
 // Masses are whole milligrams, so that balance is never a matter of rounding.
 pub type Mass = Int where 1 <= it <= 1_000_000_000
 
+pub type Grams = Decimal(3)  // How a person reads a Mass. Its units are milligrams.
+
 pub data Sample { name: Text, mass: Mass }
 
 pub data Job {

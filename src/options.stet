@@ -1,0 +1,98 @@
+// The command line, and how it becomes a job.
+import cli
+import ./job { Job, Mass, Sample, max_holes }
+
+type HoleCount = Int where 2 <= it <= max_holes, "has to be from 2 to 1000"
+type Effort = Int where 1 <= it <= 100, "has to be from 1 to 100"
+type Batches = List<Text> where it.size > 0
+
+// Places sample tubes around a centrifuge rotor so that their weights cancel exactly.
+pub data Options {
+  holes: HoleCount,  // how many holes the rotor has
+  samples: Batches,  // a filled tube's mass in grams, as 12.5, 4x12.5 for four, or liver=12.5
+  blocked: List<Text> = [],  // holes that can't be used, counted from 1, as in 3,7
+  empty_tube: Text? = none,  // an empty tube's mass, which is the least that a dummy can weigh
+  full_tube: Text? = none,  // a tube's mass when full of water, the most that a dummy can weigh
+  effort: Effort = 1,  // search N times as long before giving up
+}
+
+pub Options is cli.Cli {
+  holes as "HOLES",
+  samples as "SAMPLE",
+  blocked as "-b --blocked LIST",
+  empty_tube as "--empty-tube GRAMS",
+  full_tube as "--full-tube GRAMS",
+  effort as "--effort N"
+}
+
+pub data BadInput { message: Text }
+
+// As many equal samples as one argument gives.
+data Batch { sample: Sample, count: Int }
+
+pub fn Options.job(self) -> Job {
+  var samples = List<Sample>()
+  for text in @samples {
+    batch = parse_batch(text)
+    if batch.count > max_holes - samples.size {
+      fail BadInput { message: "there can't be more than {max_holes} samples" }
+    }
+
+    samples.grow_by(batch.count, batch.sample)
+  }
+
+  masses = samples.map(sample => sample.mass)
+  lightest = masses.min() else panic("there is a sample")
+  heaviest = masses.max() else panic("there is a sample")
+  lightest_dummy = if @empty_tube is some(text) { parse_mass(text) } else { lightest }
+  heaviest_dummy = if @full_tube is some(text) { parse_mass(text) } else { heaviest }
+  if lightest_dummy > lightest {
+    fail BadInput { message: "--empty-tube is heavier than a sample" }
+  }
+
+  if heaviest_dummy < heaviest {
+    fail BadInput { message: "--full-tube is lighter than a sample" }
+  }
+
+  Job { is_blocked: parse_blocked(@blocked, @holes), samples, lightest_dummy, heaviest_dummy }
+}
+
+// Reads [NAME=][COUNTx]GRAMS.
+fn parse_batch(text: Str) -> Batch {
+  (name, amount) = split_prefix(text, '=', "")
+  (digits, mass) = split_prefix(amount, 'x', "1")
+  if digits.parse_digits(10) is some(count) and count >= 1 {
+    return Batch { sample: Sample { name, mass: parse_mass(mass) }, count }
+  }
+
+  fail BadInput { message: "\"{text}\" isn't a sample, such as 12.5, 4x12.5 or liver=12.5" }
+}
+
+fn split_prefix(text: Str, separator: u8, fallback: Str) -> (Str, Str) {
+  require separator < 128
+
+  (before, after) = text.cut_last(separator)
+  if after is some(rest) { (before, rest) } else { (fallback, text) }
+}
+
+fn parse_mass(text: Str) -> Mass {
+  if job.Grams.read(text) is some(grams) and Mass.of(grams.units) is some(mass) { return mass }
+  fail BadInput {
+    message: "\"{text}\" isn't a mass from 0.001 to 1000000 grams, with at most three decimals",
+  }
+}
+
+fn parse_blocked(lists: [Text], holes: HoleCount) -> List<Bool> {
+  var is_blocked = List.filled(holes, false)
+  for list in lists {
+    for text in list.split(',') {
+      if text.trim().parse_digits(10) is some(number) and 1 <= number <= holes {
+        is_blocked[number - 1] = true
+      } else {
+        fail BadInput { message: "--blocked: \"{text}\" isn't a hole from 1 to {holes}" }
+      }
+    }
+  }
+
+  is_blocked
+}
