@@ -1,19 +1,24 @@
+// Exits with 0 for a balanced layout, 1 if none was found, and 2 for a mistake in the arguments.
 import cli
-import ./polynomial
-import ./primes
+import io
+import system
+import ./options { Options }
+import ./planner
+import ./report
 
-type HoleCount = Int where 2 <= it <= 1000, "has to be from 2 to 1000"
+const steps_per_effort = 20_000_000
 
-// Describes the symmetry of a centrifuge rotor.
-data Options {
-  holes: HoleCount,  // how many holes the rotor has
+fn report_error(exit_code: u8, message: Str) -> u8 {
+  io.report(exit_code, "rotor: {system.unquoted_line(message)}")
 }
 
-Options is cli.Cli { holes as "HOLES" }
-
 fn main() -> u8 {
-  options = cli.read<Options>("rotor") catch e { return cli.report(e) }
-  Console.print("Prime factors: {primes.dividing(options.holes)}")
-  Console.print("Cyclotomic polynomial: {polynomial.text(polynomial.cyclotomic(options.holes))}")
+  given = cli.read<Options>("rotor") catch e { return cli.report(e) }
+  job = given.job() catch e { return report_error(2, e.message) }
+  plan = planner.plan(job, given.effort * steps_per_effort) catch refusal {
+    return report_error(1, report.refusal_text(job, refusal))
+  }
+
+  for line in report.plan_text(plan, given.empty_tube is not none).lines() { Console.print(line) }
   0
 }

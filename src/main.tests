@@ -3,10 +3,76 @@ import server/scenarios { CommandResult, run_command }
 
 fn with_tool(scene: fn()) { scenarios.run(main, autostart: false, scene) }
 
-test "describes a rotor" with scenarios {
+test "prints the tubes, the figures and the check" with scenarios {
+  expected = """
+    Balanced: 4 samples and no dummies in a rotor of 12 holes.
+
+    Hole  Tube     Mass  Contents
+       3  S3    3.000 g  sample
+       5  S2    5.000 g  sample
+       7  S4    3.000 g  sample
+      11  S1    8.000 g  liver
+
+    Figures:
+      triangle of 3.000 g in holes 3, 7, 11
+      pair of 5.000 g in holes 5, 11
+    Where figures share a hole, its one tube weighs their sum.
+
+    Check: the polynomial of the masses leaves remainder 0 when it's divided by
+      Phi_12(x) = x^4 - x^2 + 1
+    """
   with_tool(() => {
-    expect run_command("12")
-      == CommandResult { stdout: "Prime factors: [2, 3]\nCyclotomic polynomial: x^4 - x^2 + 1\n" }
-    expect run_command("1").exit_code == 2
+    expect run_command("12 liver=8 5 2x3 -b 1") == CommandResult { stdout: "{expected}\n" }
+  })
+}
+
+test "says why there are dummies, and how to fill them" with scenarios {
+  with_tool(() => {
+    plain = run_command("4 12.5").stdout
+    expect plain.starts_with("Balanced: 1 sample and 1 dummy in a rotor of 4 holes.\n")
+    expect plain.contains("The samples can't balance by themselves.\n")
+    expect plain.contains("   3  D1    12.500 g  dummy: add water until the tube weighs this\n")
+    expect run_command("4 12.5 --empty-tube 6.2").stdout
+      .contains("   3  D1    12.500 g  dummy: add 6.300 g of water to an empty tube\n")
+  })
+}
+
+test "explains a figure that's taken away" with scenarios {
+  with_tool(() => {
+    blocked = "1,2,3,4,5,8,9,10,11,12,14,15,16,17,18,20,21,22,23,24,27,28,29,30"
+    expect run_command("30 6x1 -b {blocked}").stdout.contains("negative mass is taken away")
+  })
+}
+
+test "a name can't send codes to the terminal" with scenarios {
+  with_tool(() => {
+    expect run_command("2 a\u{1b}c=5 5").stdout.contains("a\u{fffd}c")
+    expect not run_command("2 a\u{1b}c").stderr.contains("\u{1b}")
+  })
+}
+
+test "exits with 1, and prints no layout, if it finds none" with scenarios {
+  with_tool(() => {
+    expect run_command("4 3x1 -b 1,2") == CommandResult {
+      exit_code: 1,
+      stderr: "rotor: the rotor has 2 usable holes, which is too few for 3 samples\n",
+    }
+
+    refused = run_command("7 1 -b 2")
+    expect refused is CommandResult { exit_code: 1, stdout: "", .. }
+    expect refused.stderr.starts_with("rotor: found no balanced layout, even with dummies.")
+  })
+}
+
+test "exits with 2 for a mistake in the arguments" with scenarios {
+  with_tool(() => {
+    expect run_command("12 1 -b 13") == CommandResult {
+      exit_code: 2,
+      stderr: "rotor: --blocked: \"13\" isn't a hole from 1 to 12\n",
+    }
+
+    for arguments in ["", "12", "1 5", "1001 5", "12 0", "12 5 --effort 0"] {
+      expect run_command(arguments) is CommandResult { exit_code: 2, stdout: "", .. }
+    }
   })
 }

@@ -18,8 +18,14 @@ expect_text() {
   grep -qF -- "$2" "$1" || { echo "expected '$2' in $1, but got: $(cat "$1")"; exit 1; }
 }
 
-expect_exit 0 "$PROGRAM" 12
-expect_text out 'x^4 - x^2 + 1'
+expect_exit 0 "$PROGRAM" 12 5x12.5
+expect_text out 'Balanced: 5 samples and no dummies'
+
+expect_exit 1 "$PROGRAM" 7 5 --blocked 2
+expect_text err 'found no balanced layout'
+
+expect_exit 2 "$PROGRAM" 12 heavy
+expect_text err "isn't a mass"
 
 expect_exit 0 "$PROGRAM" --help
 expect_text out usage

@@ -1,0 +1,140 @@
+// Puts a plan, or the reason that there's none, into words.
+import unicode
+import unicode/wrapping
+import ./figures { Figure, corners }
+import ./job { Grams, Job }
+import ./layout { Layout }
+import ./planner { Plan, Refusal, Setback }
+import ./polynomial
+
+const line_width = 80.0
+
+// If the empty tube's mass is known, it's the job's lightest dummy, and the rest of a dummy is
+// water.
+pub fn plan_text(plan: Plan, is_empty_tube_known: Bool) -> Text {
+  holes = plan.layout.slots.size
+  [
+    summary(plan),
+    tube_table(plan.layout, is_empty_tube_known),
+    figure_list(holes, plan.figures),
+    check_text(holes),
+  ].join("\n")
+}
+
+pub fn refusal_text(job: Job, refusal: Refusal) -> Text {
+  match refusal {
+    :too_many_samples => {
+      usable = job.usable_holes().with_noun("usable hole")
+      "the rotor has {usable}, which is too few for {job.samples.size.with_noun("sample")}"
+    }
+    :no_layout(setback, is_finished) => {
+      advice = if is_finished and setback is :ruled_out {
+        "Try fewer samples, or even out their masses, or give --empty-tube and --full-tube."
+      } else {
+        "A higher --effort may find one, or try fewer samples, or even out their masses."
+      }
+
+      "found no balanced layout, even with dummies. {setback_text(setback)} {advice}"
+    }
+  }
+}
+
+table setback_text(setback: Setback) -> Str {
+  :ruled_out     => "The samples can't balance by themselves."
+  :stopped_early => "The search without dummies stopped at its limit."
+}
+
+fn summary(plan: Plan) -> Text {
+  samples = plan.layout.job.samples.size.with_noun("sample")
+  count = plan.layout.dummy_count()
+  dummies = if count == 0 { "no dummies" } else { count.with_noun("dummy", "dummies") }
+  var text = "Balanced: {samples} and {dummies} in a rotor of {plan.layout.slots.size} holes.\n"
+  if count > 0 and plan.setback is some(setback) {
+    text.add("{setback_text(setback)}\n")
+    if setback is :stopped_early {
+      text.add("A higher --effort may find a layout that needs none.\n")
+    }
+  }
+
+  text
+}
+
+// Samples are numbered in the order that they were given, and dummies around the ring.
+fn tube_labels(layout: Layout) -> List<Text?> {
+  var labels = List<Text?>(), dummies = 0
+  for slot in layout.slots {
+    if slot is :dummy(_) { dummies += 1 }
+    labels.push(match slot {
+      :empty => none
+      :sample(index) => "S{index + 1}"
+      :dummy(_) => "D{dummies}"
+    })
+  }
+
+  labels
+}
+
+fn tube_table(layout: Layout, is_empty_tube_known: Bool) -> Text {
+  labels = tube_labels(layout)
+  var rows: List<List<Text>> = [["Hole", "Tube", "Mass", "Contents"]]
+  for hole, slot in layout.slots {
+    (mass, contents) = match slot {
+      :empty => continue
+      :sample(index) => {
+        sample = layout.job.samples[index]
+        (Int(sample.mass), if sample.name.is_empty() { "sample" } else { sample.name })
+      }
+      :dummy(own) if is_empty_tube_known => {
+        (own, "dummy: add {grams(own - layout.job.lightest_dummy)} of water to an empty tube")
+      }
+      :dummy(own) => (own, "dummy: add water until the tube weighs this")
+    }
+
+    label = labels[hole] else panic("a tube has a label")
+    rows.push(["{hole + 1}", label, grams(mass), contents])
+  }
+
+  unicode.format_table(rows, [:right, :left, :right, :left])
+}
+
+fn figure_list(holes: Int, figures: [Figure]) -> Text {
+  var text = "Figures:\n"
+  for figure in figures.sorted_by(figure => (figure.start, figure.sides)) {
+    numbers = corners(holes, figure.sides, figure.start).map(hole => "{hole + 1}").join(", ")
+    text.add(wrapped("{shape_name(figure.sides)} of {grams(figure.mass)} in holes {numbers}", "  "))
+  }
+
+  used = figures.flat_map(figure => corners(holes, figure.sides, figure.start))
+  if Set.of(used).size < used.size {
+    text.add("Where figures share a hole, its one tube weighs their sum.\n")
+  }
+
+  if figures.any(figure => figure.mass < 0) {
+    text.add("A figure of negative mass is taken away. Load only the tubes in the table.\n")
+  }
+
+  text
+}
+
+fn shape_name(sides: Int) -> Text {
+  match sides {
+    2 => "pair"
+    3 => "triangle"
+    5 => "pentagon"
+    7 => "heptagon"
+    else => "{sides}-gon"
+  }
+}
+
+// This only states the check, which `layout.verify` made before there could be a Layout.
+fn check_text(holes: Int) -> Text {
+  "Check: the polynomial of the masses leaves remainder 0 when it's divided by\n"
+    + wrapped("Phi_{holes}(x) = {polynomial.text(polynomial.cyclotomic(holes))}", "  ")
+}
+
+fn grams(milligrams: Int) -> Text { "{Grams.units(milligrams).text()} g" }
+
+fn wrapped(text: Str, indent: Str) -> Text {
+  rows = wrapping.at_spaces(text, line_width - F64(indent.size), word => F64(word.size))
+  rows.map(row => "{indent}{row}\n").join("")
+}
