@@ -3,9 +3,25 @@ import server/scenarios { CommandResult, run_command }
 
 fn with_tool(scene: fn()) { scenarios.run(main, autostart: false, scene) }
 
-test "prints the tubes, the figures and the check" with scenarios {
+test "prints the diagram, the tubes, the figures and the check" with scenarios {
   expected = """
     Balanced: 4 samples and no dummies in a rotor of 12 holes.
+
+               1:##
+          12           2
+
+     11:S1               3:S3
+
+
+    10           +           4
+
+
+       9                 5:S2
+
+           8           6
+               7:S4
+
+    S is a sample, D a dummy and ## a blocked hole. The rest stay empty.
 
     Hole  Tube     Mass  Contents
        3  S3    3.000 g  sample

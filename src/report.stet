@@ -1,6 +1,7 @@
 // Puts a plan, or the reason that there's none, into words.
 import unicode
 import unicode/wrapping
+import ./diagram
 import ./figures { Figure, corners }
 import ./job { Grams, Job }
 import ./layout { Layout }
@@ -15,6 +16,7 @@ pub fn plan_text(plan: Plan, is_empty_tube_known: Bool) -> Text {
   holes = plan.layout.slots.size
   [
     summary(plan),
+    loading_diagram(plan.layout),
     tube_table(plan.layout, is_empty_tube_known),
     figure_list(holes, plan.figures),
     check_text(holes),
@@ -72,6 +74,15 @@ fn tube_labels(layout: Layout) -> List<Text?> {
   }
 
   labels
+}
+
+fn loading_diagram(layout: Layout) -> Text {
+  var contents = tube_labels(layout)
+  for hole, is_blocked in layout.job.is_blocked {
+    if is_blocked { contents[hole] = "##" }
+  }
+
+  "{diagram.draw(contents)}\nS is a sample, D a dummy and ## a blocked hole. The rest stay empty.\n"
 }
 
 fn tube_table(layout: Layout, is_empty_tube_known: Bool) -> Text {
