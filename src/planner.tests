@@ -62,3 +62,26 @@ test "uses dummies just when trying everything finds no layout, and the pulls al
     :dummy(mass) => mass
   }))
 }
+
+type RealRotor = Int where 0 <= it < 6
+type Picks = List<(u8, u8, SmallMass)> where 1 <= it.size <= 4
+
+// These rotors are too large to try everything on, so the test starts from a layout that balances.
+test "samples that are known to balance are never ruled out" (
+  rotor: RealRotor,
+  picks: Picks,
+  blocked: List<u8>,
+) {
+  holes = [20, 24, 30, 36, 42, 60][rotor]
+  all_sides = primes.dividing(holes)
+  masses = combine(holes, picks.map(((kind, start, mass)) => {
+    sides = all_sides[Int(kind) % all_sides.size]
+    Figure { sides, start: Int(start) % (holes / sides), mass }
+  }))
+
+  spare = blocked.map(hole => Int(hole) % holes).filter(hole => masses[hole] == 0)
+  job = job_of(holes, masses.filter(mass => mass > 0), spare)
+  outcome = search_without_dummies(job, 200_000)
+  expect outcome.best is not none or not outcome.is_finished
+  if outcome.best is some(best) { expect verified(job, best).dummy_count() == 0 }
+}

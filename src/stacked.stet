@@ -5,8 +5,8 @@
 // masses are a sum of figures just when each box in the grid has an alternating sum of zero. So the
 // holes with a coordinate of 0 are free to hold anything, and they settle the mass of every other.
 //
-// With all the rotor's primes and no dummies, this search misses no balanced layout. It only puts
-// dummies in settled holes, where their mass is known, so it may miss one that needs several.
+// With all the rotor's primes and no dummies, this search misses no balanced layout. It doesn't try
+// every mass for a dummy in a free hole, so it may miss one that needs several dummies.
 import ./budget { Budget }
 import ./figures { Figure }
 import ./job { Job }
@@ -142,6 +142,10 @@ fn Filler.fill_free(edit self, at: Progress) {
     for group in 0..@groups.size {
       if @groups[group].count > 0 { @put_sample(at, group) }
     }
+
+    // The last samples may be too few for a ring's free holes. Copies of its origin make them up.
+    origin_mass = @masses[@hole(at, 0)]
+    if origin_mass > 0 and 0 < at.samples_left < @cells.size { @put_dummy(at, origin_mass) }
   }
 
   @put(at, 0)
@@ -153,9 +157,13 @@ fn Filler.fill_settled(edit self, at: Progress) {
   if @is_blocked(at) { return }
   if @group_by_mass.get(mass) is some(group) and @groups[group].count > 0 {
     @put_sample(at, group)
-  } else if @job.can_fill_dummy(mass) {
-    @put(Progress { ..at, dummies: at.dummies + 1 }, mass)
+  } else {
+    @put_dummy(at, mass)
   }
+}
+
+fn Filler.put_dummy(edit self, at: Progress, mass: Int) {
+  if @job.can_fill_dummy(mass) { @put(Progress { ..at, dummies: at.dummies + 1 }, mass) }
 }
 
 fn Filler.put_sample(edit self, at: Progress, group: Int) {

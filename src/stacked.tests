@@ -28,6 +28,11 @@ test "four unrelated samples need only two dummies in six holes" {
   expect dummies_used(job_of(6, [1000, 1013, 1107, 1451]), 1) is none
 }
 
+test "three samples that are left over share the last hexagon" {
+  masses = [10_000, 10_013, 10_107, 10_451, 11_003, 11_871, 13_999]
+  expect dummies_used(job_of(12, masses)) == 5
+}
+
 test "only uses a dummy that can be filled" {
   // These holes take a pair over a triangle, so the dummy has to weigh 2 or 8.
   job = job_of(6, [5, 3, 3], blocked: [1, 5])

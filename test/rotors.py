@@ -1,0 +1,57 @@
+#!/usr/bin/env python3
+"""Runs the built program on real and on the largest rotors, and checks what it prints against the
+arguments, by trigonometry."""
+import cmath
+import os
+import random
+import re
+import subprocess
+
+
+def check(holes, masses, blocked=(), max_dummies=None):
+    """The masses are in milligrams, and the holes are counted from 1."""
+    command = [os.environ["PROGRAM"], str(holes)] + [f"{mass / 1000:.3f}" for mass in masses]
+    if blocked:
+        command += ["--blocked", ",".join(map(str, blocked))]
+    run = subprocess.run(command, capture_output=True, text=True, timeout=120)
+    assert run.returncode == 0, (command, run.stderr)
+
+    rows = re.findall(r"^ *(\d+)  ([SD]\d+) +(\d+)\.(\d{3}) g", run.stdout, re.MULTILINE)
+    tubes = [(int(hole), label, int(grams + milligrams)) for hole, label, grams, milligrams in rows]
+    used = [hole for hole, _, _ in tubes]
+    assert len(set(used)) == len(used), command
+    assert all(1 <= hole <= holes and hole not in blocked for hole in used), command
+
+    samples = sorted((int(label[1:]), mass) for _, label, mass in tubes if label[0] == "S")
+    assert samples == list(enumerate(masses, 1)), command
+    dummies = [mass for _, label, mass in tubes if label[0] == "D"]
+    assert all(min(masses) <= mass <= max(masses) for mass in dummies), command
+    assert max_dummies is None or len(dummies) <= max_dummies, (command, len(dummies))
+
+    pull = sum(mass * cmath.exp(2j * cmath.pi * hole / holes) for hole, _, mass in tubes)
+    assert abs(pull) < 1e-13 * sum(mass for _, _, mass in tubes), (command, pull)
+
+    drawn = re.findall(r"(\d+):([SD]\d+|##)", run.stdout)
+    listed = [(hole, label) for hole, label, _ in tubes] + [(hole, "##") for hole in blocked]
+    assert sorted((int(hole), label) for hole, label in drawn) == sorted(listed), command
+
+
+rng = random.Random(1)
+
+
+def unrelated(count):
+    return [rng.randint(10_000, 12_000) for _ in range(count)]
+
+
+for holes in [12, 24, 30, 48, 96]:
+    check(holes, [5000] * (holes - 1), max_dummies=1)
+    check(holes, unrelated(holes * 2 // 3), max_dummies=holes // 3)
+    check(holes, unrelated(holes // 4) * 2 + unrelated(4), max_dummies=2)
+    check(holes, [rng.choice([5000, 7300]) for _ in range(holes // 2)], blocked=[2, 7])
+
+check(1000, [1_000_000_000] * 1000, max_dummies=0)
+check(1000, unrelated(500))
+check(997, [1], max_dummies=996)
+check(840, [5000] * 839, max_dummies=1)
+check(840, unrelated(560))
+check(840, [5000] * 561, blocked=rng.sample(range(1, 841), 105), max_dummies=0)
