@@ -21,12 +21,12 @@ pub type Refusal = too_many_samples | no_layout(setback: Setback, is_finished: B
 // `steps` is the limit for each search.
 pub fn plan(job: Job, steps: Size) -> Plan {
   claim if succeeds { result.layout.job == job }
-  claim before search_with_dummies(_, _) {
-    search_without_dummies(_, _) returned Outcome { best: none, .. }
+  claim before search_with_dummies(padded_job, limit) {
+    search_without_dummies(padded_job, limit) returned Outcome { best: none, .. }
   }
 
   claim if succeeds and result.layout.dummy_count() > 0 {
-    search_without_dummies(_, _) returned Outcome { best: none, .. }
+    search_without_dummies(job, steps) returned Outcome { best: none, .. }
   }
 
   if job.samples.size > job.usable_holes() { fail Refusal.too_many_samples }
