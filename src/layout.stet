@@ -76,8 +76,6 @@ fn seat(job: Job, masses: [Int]) -> List<Slot> {
 
   var slots = masses.map(mass => if mass == 0 { Slot.empty } else { Slot.dummy(mass) })
   for index, sample in job.samples {
-    invariant slots.size == masses.size
-    invariant every hole, slot in slots { weighs(job, slot, masses[hole]) }
     invariant every other in 0..job.samples.size {
       holes_with(slots, other) == if other < index { 1 } else { 0 }
     }

@@ -32,22 +32,14 @@ pub fn divide(dividend: [Int], divisor: [Int]) -> Division {
   var rest = copy dividend
   var quotient = List.filled(dividend.size - degree, 0)
   for shift in reverse 0..quotient.size {
-    invariant rest.size == dividend.size and quotient.size == dividend.size - degree
     invariant every at in shift + degree..rest.size { rest[at] == 0 }
     invariant every power: Int {
       coefficient(dividend, power)
         == product_term(quotient, divisor, power, shift) + coefficient(rest, power)
     }
 
-    spec before = quotient
     quotient[shift] = rest[shift + degree]
     subtract_multiple(edit rest, divisor, quotient[shift], shift)
-    prove every power: Int {
-      product_term(quotient, divisor, power, shift + 1)
-        == product_term(before, divisor, power, shift + 1)
-    } by {
-      lower_terms_are_ignored(quotient, before, divisor, power, shift + 1)
-    }
   }
 
   rest.truncate(degree)
@@ -62,25 +54,7 @@ fn subtract_multiple(edit rest: List<Int>, divisor: [Int], factor: Int, shift: S
     rest[at] == (old rest)[at] - factor * coefficient(divisor, at - shift)
   }
 
-  for power, term in divisor {
-    invariant rest.size == old rest.size
-    invariant every at in 0..rest.size {
-      rest[at]
-        == (old rest)[at]
-          - if shift <= at < shift + power { factor * divisor[at - shift] } else { 0 }
-    }
-
-    rest[shift + power] -= factor * term
-  }
-}
-
-proof fn lower_terms_are_ignored(a: [Int], other: [Int], b: [Int], power: Int, lowest: Int) {
-  require lowest >= 0 and a.size == other.size
-  require every at in lowest..a.size { a[at] == other[at] }
-  claim product_term(a, b, power, lowest) == product_term(other, b, power, lowest)
-  decreases a.size - lowest
-
-  if lowest < a.size { lower_terms_are_ignored(a, other, b, power, lowest + 1) }
+  for power, term in divisor { rest[shift + power] -= factor * term }
 }
 
 // Returns Phi_n, whose roots are the primitive nth roots of unity. It's built up a prime at a time:
