@@ -18,3 +18,18 @@
 4. I'm only asked for dummies after the search without them has failed.
 5. Every dummy is one that I can fill.
 6. If it says that my samples can't balance by themselves, no layout of them does.
+
+## Other rules that a user would notice
+- Masses are taken as exact. There's no tolerance, and one with a fourth decimal is refused, not
+  rounded.
+- The same arguments always give the same layout, since the limit is on steps and not on time.
+- Separate figures are preferred to ones that share holes, unless sharing saves a dummy.
+- On a rotor with three or more prime factors, such as 30, a listed figure may have a negative mass.
+  No tube does.
+- "Found no balanced layout, even with dummies" doesn't mean that none exists, since not every mass
+  is tried for the dummies.
+- Samples are S1, S2 and so on in the order given, and dummies D1, D2 and so on clockwise. Names
+  needn't differ.
+- More samples than usable holes exits with 1. More than 1,000 is a mistake, and exits with 2.
+- `--empty-tube` can't be above the lightest sample, nor `--full-tube` below the heaviest.
+- A rotor that doesn't fit in 80 columns as a circle, as with more than 36 holes, is drawn in rows.
