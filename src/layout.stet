@@ -1,10 +1,14 @@
 // The only way to make a Layout is `verify`, so a search can propose masses but can't approve them.
 import ./job { Job }
-import ./polynomial
+import ./polynomial { cyclotomic, leaves }
 
 pub type Slot = empty | sample(index: Size) | dummy(mass: Int)
 
-pub type Layout { pub readonly job: Job, pub readonly slots: List<Slot> }
+pub type Layout {
+  pub readonly job: Job,
+  pub readonly slots: List<Slot>,
+  pub readonly masses: List<Int>,  // What each hole holds, which is 0 if it's empty.
+}
   // Each hole has one slot, and so at most one tube.
   claim @slots.size == @job.is_blocked.size
   // Each sample is in exactly one hole, and there are no other samples.
@@ -18,6 +22,10 @@ pub type Layout { pub readonly job: Job, pub readonly slots: List<Slot> }
   claim every slot in @slots {
     if slot is :dummy(mass) { @job.lightest_dummy <= mass <= @job.heaviest_dummy }
   }
+  // The masses are those of the tubes, and this rotor's cyclotomic polynomial divides them exactly.
+  claim @masses.size == @slots.size
+  claim every hole, slot in @slots { weighs(@job, slot, @masses[hole]) }
+  claim leaves(@masses, cyclotomic(@job.is_blocked.size), [])
 
 pub type Flaw = missing_sample | blocked_hole | unfillable_dummy | unbalanced
 
@@ -35,13 +43,16 @@ spec fn weighs(job: Job, slot: Slot, mass: Int) -> Bool {
 
 // Divides the polynomial whose coefficients are the holes' masses by the ring's cyclotomic one.
 pub fn remainder(masses: [Int]) -> List<Int> {
-  polynomial.divide(masses, polynomial.cyclotomic(masses.size)).remainder
+  claim leaves(masses, cyclotomic(masses.size), result)
+  claim result.size < cyclotomic(masses.size).size
+
+  polynomial.divide(masses, cyclotomic(masses.size)).remainder
 }
 
 // Turns a mass for each hole into a layout, or fails with the reason that it can't be loaded.
 pub fn verify(job: Job, masses: [Int]) -> Layout {
   require masses.size == job.holes()
-  claim if succeeds { result.job == job }
+  claim if succeeds { result.job == job and result.masses == masses }
 
   // The masses that were divided are those of the tubes in the layout.
   claim if succeeds {
@@ -59,7 +70,7 @@ pub fn verify(job: Job, masses: [Int]) -> Layout {
   }
 
   if remainder(masses).any(term => term != 0) { fail Flaw.unbalanced }
-  Layout { job, slots }
+  Layout { job, slots, masses }
 }
 
 // Gives each sample the first hole that's left with its mass. The loaded holes left over are

@@ -15,6 +15,16 @@ pub spec fn product_term(a: [Int], b: [Int], power: Int, lowest: Int) -> Int {
   coefficient(a, lowest) * coefficient(b, power - lowest) + product_term(a, b, power, lowest + 1)
 }
 
+// Whether dividend = quotient * divisor + remainder, for some quotient.
+pub spec fn leaves(dividend: [Int], divisor: [Int], remainder: [Int]) -> Bool {
+  any quotient: List<Int> {
+    every power: Int {
+      coefficient(dividend, power)
+        == product_term(quotient, divisor, power, 0) + coefficient(remainder, power)
+    }
+  }
+}
+
 // Long division. The divisor's leading coefficient is 1, so it needs no fractions.
 pub fn divide(dividend: [Int], divisor: [Int]) -> Division {
   require divisor.last() == 1
