@@ -1,5 +1,5 @@
 // The only way to make a Layout is `verify`, so a search can propose masses but can't approve them.
-import ./job { Job }
+import ./job { Job, Mass }
 import ./polynomial { cyclotomic, leaves }
 
 pub type Slot = empty | sample(index: Size) | dummy(mass: Int)
@@ -37,7 +37,15 @@ spec fn weighs(job: Job, slot: Slot, mass: Int) -> Bool {
   match slot {
     :empty => mass == 0
     :sample(index) => index < job.samples.size and job.samples[index].mass == mass
-    :dummy(own) => own == mass
+    :dummy(own) => own == mass and mass != 0
+  }
+}
+
+// Whether more samples have some mass than there are holes with that mass.
+spec fn lacks_a_sample(job: Job, masses: [Int]) -> Bool {
+  any sample in job.samples {
+    masses.count(mass => mass == sample.mass)
+      < job.samples.count(other => other.mass == sample.mass)
   }
 }
 
@@ -63,6 +71,22 @@ pub fn verify(job: Job, masses: [Int]) -> Layout {
     every term in remainder(masses) { term == 0 }
   }
 
+  // It only refuses masses that do have the flaw.
+  claim if fails Flaw.missing_sample { lacks_a_sample(job, masses) }
+  claim if fails Flaw.blocked_hole {
+    any hole, mass in masses { mass != 0 and job.is_blocked[hole] }
+  }
+
+  claim if fails Flaw.unfillable_dummy {
+    any mass in masses {
+      mass != 0 and not (job.lightest_dummy <= mass <= job.heaviest_dummy)
+    }
+  }
+
+  claim if fails Flaw.unbalanced {
+    any term in remainder(masses) { term != 0 }
+  }
+
   slots = seat(job, masses)
   for hole, slot in slots {
     if job.is_blocked[hole] and slot is not :empty { fail Flaw.blocked_hole }
@@ -85,10 +109,18 @@ fn seat(job: Job, masses: [Int]) -> List<Slot> {
     every index in 0..job.samples.size { holes_with(result, index) == 1 }
   }
 
+  claim if fails { fails Flaw.missing_sample and lacks_a_sample(job, masses) }
+
   var slots = masses.map(mass => if mass == 0 { Slot.empty } else { Slot.dummy(mass) })
   for index, sample in job.samples {
     invariant every other in 0..job.samples.size {
       holes_with(slots, other) == if other < index { 1 } else { 0 }
+    }
+
+    invariant every mass: Mass {
+      slots.count(slot => slot is :dummy(own) and own == mass)
+        == masses.count(own => own == mass)
+          - job.samples[..index].count(other => other.mass == mass)
     }
 
     hole = slots.find(:dummy(sample.mass)) else fail Flaw.missing_sample
