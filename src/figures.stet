@@ -5,20 +5,65 @@ import ./primes
 // A figure that puts `mass` on each of its corners, the first of which is the hole `start`.
 pub data Figure { sides: Int, start: Int, mass: Int }
 
+// Whether the figure has two or more corners, evenly spaced all the way around the rotor.
+pub spec fn is_regular(holes: Int, figure: Figure) -> Bool {
+  figure.sides >= 2 and holes % figure.sides == 0 and 0 <= figure.start < holes / figure.sides
+}
+
+spec fn mass_in(holes: Int, figure: Figure, hole: Int) -> Int {
+  has_corner = is_regular(holes, figure) and hole % (holes / figure.sides) == figure.start
+  if has_corner { figure.mass } else { 0 }
+}
+
+// Whether the figures are all regular, and each hole's mass is that of those with a corner in it.
+pub spec fn add_up_to(figures: [Figure], masses: [Int]) -> Bool {
+  holes = masses.size
+  figures.all(figure => is_regular(holes, figure))
+    and every hole, mass in masses { mass == figures.sum(figure => mass_in(holes, figure, hole)) }
+}
+
 pub fn corners(holes: Int, sides: Int, start: Int) -> List<Int> {
   require sides >= 2 and holes % sides == 0 and 0 <= start < holes / sides
+  claim result.size == sides
+  claim every hole in 0..holes { result.has(hole) == (hole % (holes / sides) == start) }
 
-  List.filled_by(sides, corner => start + corner * (holes / sides))
+  step = holes / sides
+  found = List.filled_by(sides, corner => start + corner * step)
+  prove every hole in 0..holes {
+    if hole % step == start { hole / step < sides and found[hole / step] == hole }
+  }
+
+  found
 }
 
 // Returns the mass in each hole when the figures are laid over one another.
 pub fn combine(holes: Size, figures: [Figure]) -> List<Int> {
+  claim result.size == holes and add_up_to(figures, result)
+
   var masses = List.filled(holes, 0)
-  for figure in figures {
-    for hole in corners(holes, figure.sides, figure.start) { masses[hole] += figure.mass }
+  for at, figure in figures {
+    invariant masses.size == holes and add_up_to(figures[..at], masses)
+
+    lay_on(edit masses, figure)
   }
 
   masses
+}
+
+fn lay_on(edit masses: List<Int>, figure: Figure) {
+  claim masses.size == old masses.size and is_regular(masses.size, figure)
+  claim every hole, mass in masses {
+    mass == (old masses)[hole] + mass_in(masses.size, figure, hole)
+  }
+
+  holes = corners(masses.size, figure.sides, figure.start)
+  for at, hole in holes {
+    invariant every other, mass in masses {
+      mass == (old masses)[other] + if holes[..at].has(other) { figure.mass } else { 0 }
+    }
+
+    masses[hole] += figure.mass
+  }
 }
 
 // Takes balanced masses apart, into figures that `combine` would put back together.

@@ -1,5 +1,5 @@
 // Runs the searches in order, and has their answer verified.
-import ./figures { Figure, combine }
+import ./figures { Figure, add_up_to, combine }
 import ./job { Job }
 import ./layout { Layout, verify }
 import ./primes
@@ -10,11 +10,14 @@ import ./stacked
 // How the search without dummies failed: it ruled out every layout, or it ran out of steps.
 pub type Setback = ruled_out | stopped_early
 
-pub data Plan {
-  layout: Layout,
-  figures: List<Figure>,
-  setback: Setback?,  // This is none if the search without dummies succeeded.
+pub type Plan {
+  pub readonly layout: Layout,
+  pub readonly figures: List<Figure>,
+  pub readonly setback: Setback?,  // This is none if the search without dummies succeeded.
 }
+  // The figures are the tubes, hole by hole. Each figure cancels out by its symmetry, so this shows
+  // that the tubes balance without relying on any polynomial.
+  claim add_up_to(@figures, @layout.masses)
 
 pub type Refusal = too_many_samples | no_layout(setback: Setback, is_finished: Bool)
 
@@ -45,7 +48,7 @@ pub fn plan(job: Job, steps: Size) -> Plan {
 }
 
 fn verified(job: Job, figures: [Figure]) -> Layout {
-  claim result.job == job
+  claim result.job == job and add_up_to(figures, result.masses)
 
   verify(job, combine(job.holes(), figures)) catch flaw {
     panic("a search proposed a layout with this flaw: {flaw}")
