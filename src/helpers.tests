@@ -41,3 +41,8 @@ fn can_finish(is_blocked: [Bool], left: [Int], edit masses: List<Int>) -> Bool {
 
   false
 }
+
+// Returns the holes to block so that only these are usable. They're all counted from `first`.
+pub fn all_holes_but(holes: Size, usable: [Int], first: Int = 0) -> List<Int> {
+  List.filled_by(holes, at => first + at).filter(hole => not usable.has(hole))
+}

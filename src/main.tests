@@ -1,5 +1,7 @@
 // These tests run the real main on a simulated machine.
 import server/scenarios { CommandResult, run_command }
+import ./helpers { all_holes_but, can_balance, job_of }
+import ./printout { Request }
 
 fn with_tool(scene: fn()) { scenarios.run(main, autostart: false, scene) }
 
@@ -89,6 +91,61 @@ test "exits with 2 for a mistake in the arguments" with scenarios {
 
     for arguments in ["", "12", "1 5", "1001 5", "12 0", "12 5 --effort 0"] {
       expect run_command(arguments) is CommandResult { exit_code: 2, stdout: "", .. }
+    }
+  })
+}
+
+fn expect_answered(request: Request) {
+  run = run_command(request.arguments())
+  expect run is CommandResult { exit_code: 0, stderr: "", .. }
+  request.expect_answered_by(run.stdout)
+}
+
+test "names each figure by its corners, and lists them all, with dummies or without"
+    with scenarios {
+  with_tool(() => {
+    for sides in [2, 3, 5, 7, 11, 13, 97] {
+      expect_answered(Request { holes: sides, masses: [12_500] })
+      expect_answered(Request { holes: sides, masses: List.filled(sides, 1) })
+    }
+
+    expect_answered(Request { holes: 12, masses: [1000, 1013, 1107, 1451], empty_tube: 900 })
+    expect_answered(Request { holes: 6, masses: [5, 3, 3], blocked: [2, 6], empty_tube: 2 })
+    expect_answered(Request { holes: 6, masses: [5, 3, 3], blocked: [2, 6], full_tube: 8 })
+
+    // These take figures of negative mass.
+    blocked = all_holes_but(30, [6, 7, 13, 19, 25, 26], first: 1)
+    expect_answered(Request { holes: 30, masses: [7; 6], blocked })
+  })
+}
+
+type Holes = Int where 2 <= it <= 22
+type SmallMass = Int where 1 <= it <= 6
+type Masses = List<SmallMass> where 1 <= it.size <= 4
+type Blocked = List<u8> where it.size <= 4
+
+test "all that it prints agrees with the arguments" (
+  holes: Holes,
+  sizes: Masses,
+  blocked: Blocked,
+  has_limits: (Bool, Bool),
+) with scenarios {
+  request = Request {
+    holes,
+    masses: sizes.map(size => size * 2501),
+    blocked: blocked.map(hole => Int(hole) % holes + 1),
+    empty_tube: if has_limits.0 { 700 } else { none },
+    full_tube: if has_limits.1 { 20_008 } else { none },
+  }
+
+  is_possible = can_balance(job_of(holes, request.masses, request.blocked.map(hole => hole - 1)))
+  with_tool(() => {
+    run = run_command(request.arguments())
+    if run.exit_code == 0 {
+      request.expect_answered_by(run.stdout)
+      expect run.stdout.contains("no dummies") == is_possible
+    } else {
+      expect run is CommandResult { exit_code: 1, stdout: "", .. } and not is_possible
     }
   })
 }

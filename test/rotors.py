@@ -2,6 +2,7 @@
 """Runs the built program on real and on the largest rotors, and checks what it prints against the
 arguments, by trigonometry."""
 import cmath
+import collections
 import os
 import random
 import re
@@ -34,6 +35,23 @@ def check(holes, masses, blocked=(), max_dummies=None):
     drawn = re.findall(r"(\d+):([SD]\d+|##)", run.stdout)
     listed = [(hole, label) for hole, label, _ in tubes] + [(hole, "##") for hole in blocked]
     assert sorted((int(hole), label) for hole, label in drawn) == sorted(listed), command
+
+    assert figure_totals(holes, run.stdout) == {hole: mass for hole, _, mass in tubes}, command
+
+
+def figure_totals(holes, output):
+    """Checks each listed figure's name and spacing, and adds up their masses by hole."""
+    names = {2: "pair", 3: "triangle", 5: "pentagon", 7: "heptagon"}
+    totals = collections.Counter()
+    pattern = r"(\S+) of (-?\d+)\.(\d{3}) g in holes ((?:\d+,\s+)+\d+)"
+    for name, grams, milligrams, numbers in re.findall(pattern, output):
+        corners = [int(number) for number in numbers.split(",")]
+        sides = len(corners)
+        assert name == names.get(sides, f"{sides}-gon"), (name, corners)
+        assert holes % sides == 0, corners
+        assert corners == list(range(corners[0], holes + 1, holes // sides)), corners
+        totals.update(dict.fromkeys(corners, int(grams + milligrams)))
+    return {hole: mass for hole, mass in totals.items() if mass != 0}
 
 
 rng = random.Random(1)

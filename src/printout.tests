@@ -1,0 +1,143 @@
+// Reads what the command printed as a person would, and checks it against what they asked for.
+import ./helpers { pulls_cancel }
+import ./polynomial
+
+// Masses are in milligrams, and holes are counted from 1.
+pub data Request {
+  holes: Int,
+  masses: List<Int>,
+  blocked: List<Int> = [],
+  empty_tube: Int? = none,
+  full_tube: Int? = none,
+}
+
+data Row { hole: Int, label: Text, mass: Int, contents: Text }
+data ListedFigure { name: Text, mass: Int, holes: List<Int> }
+
+// The samples are named n1, n2 and so on.
+pub fn Request.arguments(self) -> Text {
+  var arguments = "{@holes}"
+  for index, mass in @masses { arguments.add(" n{index + 1}={grams(mass)}") }
+  for pair in @blocked.chunks(2) { arguments.add(" -b " + pair.map(hole => "{hole}").join(",")) }
+  if @empty_tube is some(mass) { arguments.add(" --empty-tube {grams(mass)}") }
+  if @full_tube is some(mass) { arguments.add(" --full-tube {grams(mass)}") }
+  arguments
+}
+
+pub fn Request.expect_answered_by(self, output: Str) {
+  rows = read_table(output)
+  var masses = List.filled(@holes, 0)
+  for row in rows {
+    expect masses[row.hole - 1] == 0 and row.mass > 0 and not @blocked.has(row.hole)
+    masses[row.hole - 1] = row.mass
+  }
+
+  expect pulls_cancel(masses)
+  @expect_tubes(rows)
+  @expect_diagram(rows, output)
+  expect_figures(masses, output)
+
+  count = rows.size - @masses.size
+  samples = @masses.size.with_noun("sample")
+  dummies = if count == 0 { "no dummies" } else { count.with_noun("dummy", "dummies") }
+  expect output.starts_with("Balanced: {samples} and {dummies} in a rotor of {@holes} holes.\n")
+  gives_reason = output.contains("can't balance") or output.contains("stopped at its limit")
+  expect gives_reason == (count > 0)
+  expect section(output, "Check:").join("").trim().replace("  ", " ")
+    == "Phi_{@holes}(x) = {polynomial.text(polynomial.cyclotomic(@holes))}"
+}
+
+fn Request.expect_tubes(self, rows: [Row]) {
+  for index, mass in @masses {
+    expect rows.filter(row => row.label == "S{index + 1}").map(row => (row.mass, row.contents))
+      == [(mass, "n{index + 1}")]
+  }
+
+  lightest = @empty_tube else @masses.min() else panic("there is a sample")
+  heaviest = @full_tube else @masses.max() else panic("there is a sample")
+  dummies = rows.filter(row => row.label.starts_with("D")).sorted_by(row => row.hole)
+  expect rows.size == @masses.size + dummies.size
+  for index, dummy in dummies {
+    expect dummy.label == "D{index + 1}" and lightest <= dummy.mass <= heaviest
+    expect dummy.contents
+      == if @empty_tube is some(empty) {
+        "dummy: add {grams(dummy.mass - empty)} g of water to an empty tube"
+      } else {
+        "dummy: add water until the tube weighs this"
+      }
+  }
+}
+
+fn Request.expect_diagram(self, rows: [Row], output: Str) {
+  (diagram, _) = output.cut_text("S is a sample")
+  drawn = diagram.words().filter(word => word[0].is_digit() and word.has(':'))
+  listed = rows.map(row => "{row.hole}:{row.label}") + Set.of(@blocked).map(hole => "{hole}:##")
+  expect drawn.map(word => "{word}").sorted() == listed.sorted()
+}
+
+fn expect_figures(masses: [Int], output: Str) {
+  names = Map.of_pairs([(2, "pair"), (3, "triangle"), (5, "pentagon"), (7, "heptagon")])
+  figures = read_figures(output)
+  var totals = List.filled(masses.size, 0)
+  for figure in figures {
+    sides = figure.holes.size
+    expect figure.name == (names.get(sides) else "{sides}-gon")
+    expect sides >= 2 and masses.size % sides == 0 and figure.mass != 0
+    for corner, hole in figure.holes {
+      expect hole == figure.holes[0] + corner * masses.size / sides
+      totals[hole - 1] += figure.mass
+    }
+  }
+
+  expect totals == masses
+
+  used = figures.flat_map(figure => figure.holes)
+  expect output.contains("share a hole") == used.any(hole => used.count(h => h == hole) > 1)
+  expect output.contains("negative mass") == figures.any(figure => figure.mass < 0)
+}
+
+fn read_table(output: Str) -> List<Row> {
+  section(output, "Hole  Tube").map(line => {
+    words = line.words().list()
+    [hole, label, mass, "g", ..] = words else panic("not a row: {line}")
+    Row { hole: number(hole), label, mass: milligrams(mass), contents: words[4..].join(" ") }
+  })
+}
+
+// A figure may take several lines, and the remarks below them aren't indented.
+fn read_figures(output: Str) -> List<ListedFigure> {
+  text = section(output, "Figures:").filter(line => line.starts_with("  ")).join("")
+  words = text.words().list()
+  var figures = List<ListedFigure>(), at = 0
+  while at < words.size {
+    [name, "of", mass, "g", "in", "holes", ..] = words[at..] else panic("not a figure: {text}")
+    at += 6
+    var holes: List<Int> = [number(words[at].trim_suffix(","))]
+    while words[at].ends_with(",") {
+      at += 1
+      holes.push(number(words[at].trim_suffix(",")))
+    }
+
+    at += 1
+    figures.push(ListedFigure { name, mass: milligrams(mass), holes })
+  }
+
+  figures
+}
+
+// Returns the lines after the heading, as far as the next blank one.
+fn section(output: Str, heading: Str) -> List<Text> {
+  lines = output.lines()
+  at = lines.find_where(line => line.starts_with(heading)) else panic("no {heading} in {output}")
+  rest = lines[at + 1..]
+  rest[..rest.find_where(line => line.is_empty()) else rest.size].map(line => "{line}")
+}
+
+fn grams(mass: Int) -> Text { "{mass / 1000}.{(mass % 1000).zero_pad(3)}" }
+
+fn milligrams(text: Str) -> Int {
+  expect text.find('.') == text.size - 4
+  number(text.replace(".", ""))
+}
+
+fn number(text: Str) -> Int { text.to_int() else panic("not a number: {text}") }
