@@ -32,6 +32,17 @@ pub fn plan(job: Job, steps: Size) -> Plan {
     search_without_dummies(job, steps) returned Outcome { best: none, .. }
   }
 
+  claim if succeeds and result.setback is none {
+    every slot in result.layout.slots { slot is not :dummy(_) }
+  }
+
+  // The samples are only ruled out by a search that ran to its end.
+  claim if (succeeds and result.setback == :ruled_out) or fails Refusal.no_layout(:ruled_out, _) {
+    search_without_dummies(job, steps) returned Outcome { best: none, is_finished: true }
+  }
+
+  claim (fails Refusal.too_many_samples) == (job.samples.size > job.is_blocked.count_of(false))
+
   if job.samples.size > job.usable_holes() { fail Refusal.too_many_samples }
 
   alone = search_without_dummies(job, steps)
@@ -57,6 +68,15 @@ fn verified(job: Job, figures: [Figure]) -> Layout {
 
 // Separate figures go first, since they're the easiest to check by eye.
 fn search_without_dummies(job: Job, steps: Size) -> Outcome {
+  // It only gives up with the answer of a search that had figures of all the rotor's primes.
+  claim if result.best is none {
+    if primes.dividing(job.holes()).size == 1 {
+      separate.search(job, 0, steps) returned result
+    } else {
+      stacked.search(job, primes.dividing(job.holes()), 0, steps) returned result
+    }
+  }
+
   var outcome = separate.search(job, 0, steps)
   for sides in stackable_sides(job) {
     if outcome.best is not none { break }

@@ -1,4 +1,5 @@
-import ./helpers { can_balance, job_of, pulls_cancel }
+import ./helpers { all_holes_but, can_balance, job_of, pulls_cancel }
+import ./job { max_holes }
 
 const enough_steps = 10_000_000
 
@@ -84,4 +85,50 @@ test "samples that are known to balance are never ruled out" (
   outcome = search_without_dummies(job, 200_000)
   expect outcome.best is not none or not outcome.is_finished
   if outcome.best is some(best) { expect verified(job, best).dummy_count() == 0 }
+}
+
+test "a pair over a heptagon balances on 210 holes, where no other holes are usable" {
+  blocked = all_holes_but(210, [0, 30, 60, 90, 105, 120, 150, 180])
+  expect plan(job_of(210, [8, 5, 3, 3, 3, 3, 3, 3], blocked), enough_steps).setback is none
+}
+
+// The job of loading these masses' tubes, with every hole that they leave empty blocked.
+fn tight_job(masses: [Int]) -> Job {
+  expect pulls_cancel(masses)
+  Job {
+    ..job_of(masses.size, masses.filter(mass => mass > 0)),
+    is_blocked: masses.map(m => m == 0),
+  }
+}
+
+test "on every rotor, finds its largest figure laid over each of the others" {
+  set_time_limit(120s)
+  for holes in 2..=max_holes {
+    all_sides = primes.dividing(holes)
+    largest = Figure { sides: all_sides[all_sides.size - 1], start: 0, mass: 3 }
+    for sides in all_sides {
+      masses = combine(holes, [largest, Figure { sides, start: 0, mass: 5 }])
+      expect plan(tight_job(masses), enough_steps).setback is none
+    }
+  }
+}
+
+// The corners of a figure other than its first add up to -1. So the products of those of two
+// figures add up to 1, and they cancel those of a third (Lam and Leung, 2000).
+test "finds tubes that hold no whole figure, for each three of a rotor's primes" {
+  holes = each(30, 42, 60, 70, 105, 210, 330, 840)
+  all_sides = primes.dividing(holes)
+  for i, p in all_sides {
+    for j, q in all_sides[..i] {
+      for r in all_sides[..j] {
+        var masses = List.filled(holes, 0)
+        for corner in 1..p { masses[corner * holes / p] = 7 }
+        for a in 1..q {
+          for b in 1..r { masses[(a * holes / q + b * holes / r) % holes] = 7 }
+        }
+
+        expect plan(tight_job(masses), enough_steps).setback is none
+      }
+    }
+  }
 }

@@ -1,6 +1,8 @@
+import random
 import ./helpers { can_balance, job_of }
-import ./job { Sample }
+import ./job { Sample, max_holes }
 import ./layout
+import ./polynomial
 
 fn search_all(job: Job, max_dummies: Size) -> Outcome {
   search(job, primes.dividing(job.holes()), max_dummies, 10_000_000)
@@ -85,4 +87,36 @@ test "misses no layout that trying everything finds" (
   expect_complete(
     job_of(holes, masses.map(mass => Int(mass)).sorted(), blocked.map(hole => Int(hole)))
   )
+}
+
+// The search can only skip a settled hole's other masses if no balanced layout has them. Those are
+// the multiples of the cyclotomic polynomial, so a random multiple would show a wrong rule.
+test "on every rotor, the cells cover a ring, and settle the masses that balance needs" {
+  set_time_limit(120s)
+  var rng = random.new(1)
+  for holes in 2..=max_holes {
+    phi = polynomial.cyclotomic(holes)
+    var masses = List.filled(holes, 0)
+    for shift in 0..=holes - phi.size {
+      factor = rng.below(1_000_000)
+      for power, term in phi { masses[shift + power] += factor * term }
+    }
+
+    sides = primes.dividing(holes)
+    ring_count = primes.finest_step(holes, sides)
+    var filled = Set<Int>(), settled = 0
+    for position in 0..holes / ring_count {
+      cell = cell_of(holes, sides, position)
+      expect (cell.plus + cell.minus).all(offset => filled.has(offset % holes))
+      expect cell.offset % ring_count == 0 and not filled.has(cell.offset % holes)
+      filled.add(cell.offset % holes)
+      if cell.plus.is_empty() { continue }
+      settled += 1
+      expect masses[cell.offset % holes]
+        == cell.plus.sum(at => masses[at % holes]) - cell.minus.sum(at => masses[at % holes])
+    }
+
+    // Balance is one equation for each coefficient of the remainder, so none is left out.
+    expect settled * ring_count == phi.size - 1
+  }
 }
