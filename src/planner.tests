@@ -1,3 +1,5 @@
+import random
+import ./figures { corners }
 import ./helpers { all_holes_but, can_balance, job_of, pulls_cancel }
 import ./job { max_holes }
 
@@ -131,4 +133,81 @@ test "finds tubes that hold no whole figure, for each three of a rotor's primes"
       }
     }
   }
+}
+
+// Up to four figures of a few masses, which often meet in one hole.
+fn random_figures(holes: Int, edit rng: random.Rng) -> List<Figure> {
+  all_sides = primes.dividing(holes)
+  meeting_hole = rng.below(holes)
+  var figures = List<Figure>()
+  for _ in 0..=rng.below(4) {
+    sides = all_sides[rng.below(all_sides.size)]
+    hole = if rng.below(2) == 0 { meeting_hole } else { rng.below(holes) }
+    figures.push(Figure { sides, start: hole % (holes / sides), mass: 1 + rng.below(4) })
+  }
+
+  figures
+}
+
+// Blocks all of the holes that these masses leave empty, or most of them, or a few.
+fn random_job(masses: [Int], edit rng: random.Rng) -> Job {
+  percent = [100, 90, 60, 10][rng.below(4)]
+  var job = tight_job(masses)
+  for edit is_blocked in job.is_blocked { is_blocked = is_blocked and rng.below(100) < percent }
+  job
+}
+
+const varied_rotors = [12, 18, 24, 27, 30, 32, 35, 42, 49, 60, 70, 90, 100, 210, 330, 420]
+
+test "samples that are known to balance are never ruled out, and nearly always placed" {
+  set_time_limit(120s)
+  var rng = random.new(1), stopped = 0
+  for holes in varied_rotors {
+    for _ in 0..100 {
+      job = random_job(combine(holes, random_figures(holes, edit rng)), edit rng)
+      outcome = search_without_dummies(job, 200_000)
+      expect outcome.best is not none or not outcome.is_finished
+      if outcome.best is some(best) {
+        expect verified(job, best).dummy_count() == 0
+      } else {
+        stopped += 1
+      }
+    }
+  }
+
+  expect stopped <= 32  // That is 2% of them, with a hundredth of the steps that a user gets.
+}
+
+fn shares_a_hole(holes: Int, figures: [Figure]) -> Bool {
+  used = figures.flat_map(figure => corners(holes, figure.sides, figure.start))
+  Set.of(used).size < used.size
+}
+
+test "figures don't share a hole if the samples balance as separate ones" {
+  var rng = random.new(2)
+  for holes in varied_rotors {
+    for _ in 0..100 {
+      figures = random_figures(holes, edit rng)
+      if shares_a_hole(holes, figures) { continue }
+      planned = plan(random_job(combine(holes, figures), edit rng), enough_steps)
+      expect planned.setback is none and not shares_a_hole(holes, planned.figures)
+    }
+  }
+}
+
+test "whichever search is cut short, and at whichever step, it rules nothing out" {
+  masses = each(
+    combine(8, [Figure { sides: 2, start: 1, mass: 5 }, Figure { sides: 2, start: 2, mass: 3 }]),
+    combine(12, [Figure { sides: 2, start: 1, mass: 5 }, Figure { sides: 3, start: 0, mass: 3 }]),
+    combine(30, [Figure { sides: 2, start: 1, mass: 5 }, Figure { sides: 5, start: 1, mass: 3 }]),
+  )
+
+  job = tight_job(masses)
+  for steps in 0..500 {
+    outcome = search_without_dummies(job, steps)
+    expect outcome.best is not none or not outcome.is_finished
+  }
+
+  expect search_without_dummies(job, 0).best is none
+  expect search_without_dummies(job, 499).best is not none
 }
