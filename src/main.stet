@@ -13,6 +13,17 @@ fn report_error(exit_code: u8, message: Str) -> u8 {
 }
 
 fn main() -> u8 {
+  // It plans the job that the arguments give, with 20 million steps for each unit of --effort.
+  claim before planner.plan(planned_job, steps) {
+    any cli.read<Options>(_, _, _, _, _) returned asked {
+      steps == asked.effort * 20_000_000 and Options.job(asked) returned planned_job
+    }
+  }
+
+  // It only prints a layout that the planner made.
+  claim before report.plan_text(printed, _) { planner.plan returned printed }
+  claim before Console.print(_) { report.plan_text returned _ }
+
   given = cli.read<Options>("rotor") catch e { return cli.report(e) }
   job = given.job() catch e { return report_error(2, e.message) }
   plan = planner.plan(job, given.effort * steps_per_effort) catch refusal {

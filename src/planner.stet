@@ -1,4 +1,5 @@
 // Runs the searches in order, and has their answer verified.
+import ./budget { Budget }
 import ./figures { Figure, add_up_to, combine }
 import ./job { Job }
 import ./layout { Layout, verify }
@@ -40,6 +41,11 @@ pub fn plan(job: Job, steps: Size) -> Plan {
   claim if (succeeds and result.setback == :ruled_out) or fails Refusal.no_layout(:ruled_out, _) {
     search_without_dummies(job, steps) returned Outcome { best: none, is_finished: true }
   }
+
+  // Every search gets this job, and all of the steps.
+  claim before separate.search(given, _, limit) { given == job and limit == steps }
+  claim before stacked.search(given, _, _, limit) { given == job and limit == steps }
+  claim before Budget.new(limit) { limit == steps }
 
   claim (fails Refusal.too_many_samples) == (job.samples.size > job.is_blocked.count_of(false))
 

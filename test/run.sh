@@ -21,6 +21,13 @@ expect_text() {
 expect_exit 0 "$PROGRAM" 12 5x12.5
 expect_text out 'Balanced: 5 samples and no dummies'
 
+# Ruling these out takes between 40 and 80 million steps. If the search gets quicker, add a mass.
+masses='100 101 116 181 356 725 1396 2501 4196 6661 10100'
+expect_exit 0 "$PROGRAM" 30 $masses --effort 2
+expect_text out 'stopped at its limit'
+expect_exit 0 "$PROGRAM" 30 $masses --effort 4
+expect_text out "can't balance by themselves"
+
 expect_exit 1 "$PROGRAM" 7 5 --blocked 2
 expect_text err 'found no balanced layout'
 
