@@ -14,7 +14,10 @@ pub data Job {
   samples: List<Sample>,
   lightest_dummy: Mass,
   heaviest_dummy: Mass,
-} where 2 <= is_blocked.size <= max_holes
+}
+  where 2 <= is_blocked.size <= max_holes,
+    // The searches rely on this when they make a dummy that's a copy of a sample.
+    every sample in samples { lightest_dummy <= sample.mass <= heaviest_dummy }
 
 pub fn Job.holes(self) -> Size { @is_blocked.size }
 

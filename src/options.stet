@@ -31,6 +31,34 @@ pub data BadInput { message: Text }
 data Batch { sample: Sample, count: Int }
 
 pub fn Options.job(self) -> Job {
+  claim if succeeds {
+    result.is_blocked.size == @holes and 1 <= result.samples.size <= max_holes
+  }
+
+  // A hole is blocked just when one of the lists names it.
+  claim if succeeds {
+    every hole, is_blocked in result.is_blocked {
+      is_blocked == @blocked.any(list => names_hole(list, hole + 1))
+    }
+  }
+
+  // A dummy's limits are those that were given, or else the lightest and the heaviest sample.
+  claim if succeeds {
+    if @empty_tube is some(text) {
+      result.lightest_dummy == parse_mass(text)
+    } else {
+      result.samples.map(sample => sample.mass).min() == result.lightest_dummy
+    }
+  }
+
+  claim if succeeds {
+    if @full_tube is some(text) {
+      result.heaviest_dummy == parse_mass(text)
+    } else {
+      result.samples.map(sample => sample.mass).max() == result.heaviest_dummy
+    }
+  }
+
   var samples = List<Sample>()
   for text in @samples {
     batch = parse_batch(text)
@@ -82,10 +110,30 @@ fn parse_mass(text: Str) -> Mass {
   }
 }
 
+spec fn names_hole(list: Str, number: Int) -> Bool {
+  list.parts(',').any(text => text.trim().parse_digits(10) == number)
+}
+
 fn parse_blocked(lists: [Text], holes: HoleCount) -> List<Bool> {
+  claim if succeeds { result.size == holes }
+  claim if succeeds {
+    every hole, is_blocked in result { is_blocked == lists.any(list => names_hole(list, hole + 1)) }
+  }
+
   var is_blocked = List.filled(holes, false)
-  for list in lists {
-    for text in list.split(',') {
+  for done, list in lists {
+    invariant every hole, is_set in is_blocked {
+      is_set == lists[..done].any(earlier => names_hole(earlier, hole + 1))
+    }
+
+    spec before = is_blocked
+    items = list.split(',').list()
+    for at, text in items {
+      invariant every hole, is_set in is_blocked {
+        is_set
+          == (before[hole] or items[..at].any(item => item.trim().parse_digits(10) == hole + 1))
+      }
+
       if text.trim().parse_digits(10) is some(number) and 1 <= number <= holes {
         is_blocked[number - 1] = true
       } else {

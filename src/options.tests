@@ -39,3 +39,18 @@ test "dummies weigh about what the samples do, unless the tube's limits are give
 test "no argument makes it panic" (sample: Text, blocked: Text) {
   _ = Options { holes: 4, samples: [sample], blocked: [blocked] }.job() catch _ {}
 }
+
+type Count = Int where 1 <= it <= 5
+type Written = List<(Text, Count, Mass)> where 1 <= it.size <= 20
+
+test "every sample is read in order, with its name and its mass to the milligram" (
+  batches: Written,
+) {
+  var arguments = List<Text>(), expected = List<Sample>()
+  for (name, count, mass) in batches {
+    arguments.push("{name}={count}x{mass / 1000}.{(mass % 1000).zero_pad(3)}")
+    for _ in 0..count { expected.push(Sample { name, mass }) }
+  }
+
+  expect Options { holes: 4, samples: arguments }.job().samples == expected
+}
