@@ -20,3 +20,33 @@ test "every hole is shown once, with its own contents, in 80 columns" {
     expect shown.sorted() == expected.sorted()
   }
 }
+
+test "each hole is drawn at its own angle, or else in its turn" {
+  for holes in List.filled_by(59, at => at + 2) + [1000] {
+    picture = draw(List.filled(holes, none))
+    numbers = List.filled_by(holes, hole => "{hole + 1}")
+    expect picture.contains("unrolled") == (holes > 36)
+    if holes > 36 {
+      expect picture.words().filter(word => word[0].is_digit()).map(word => "{word}") == numbers
+      continue
+    }
+
+    (center_x, center_y) = position(picture, "+")
+    for hole, number in numbers {
+      (x, y) = position(picture, number)
+      turn = (x - center_x).atan2(center_y - y) / tau
+      expect nearest(turn * F64(holes)).floor_mod(holes) == hole
+    }
+  }
+}
+
+// Where the word's middle is, in columns from the left and from the top.
+fn position(picture: Str, word: Str) -> (F64, F64) {
+  for row, line in picture.lines() {
+    if " {line} ".bytes.find_bytes(" {word} ") is some(column) {
+      return (F64(column + word.size / 2), 2.0 * F64(row))
+    }
+  }
+
+  panic("{word} isn't drawn")
+}
