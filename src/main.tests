@@ -89,7 +89,7 @@ test "exits with 2 for a mistake in the arguments" with scenarios {
       stderr: "rotor: --blocked: \"13\" isn't a hole from 1 to 12\n",
     }
 
-    for arguments in ["", "12", "1 5", "1001 5", "12 0", "12 5 --effort 0"] {
+    for arguments in ["", "12", "1 5", "1001 5", "12 0", "12 5 --effort 0", "12 5 --effort 101"] {
       expect run_command(arguments) is CommandResult { exit_code: 2, stdout: "", .. }
     }
   })

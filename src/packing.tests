@@ -1,3 +1,4 @@
+import random
 import ./primes
 
 fn packed(holes: Size, counts: [Int], blocked: [Int] = []) -> List<List<Int>>? {
@@ -31,4 +32,46 @@ test "fills a large rotor" {
 test "stops when its steps run out" {
   var budget = Budget(3)
   expect pack([false; 4], [Demand { sides: 2, count: 1 }], edit budget) fails _
+}
+
+// Tries every way to place a figure for each of these numbers of sides.
+fn can_fit(is_taken: [Bool], all_sides: [Int], lowest_start: Int = 0) -> Bool {
+  sides = all_sides.first() else return true
+  step = is_taken.size / sides
+  for start in lowest_start..step {
+    if List.filled_by(sides, corner => is_taken[start + corner * step]).has(true) { continue }
+    taken = List.filled_by(is_taken.size, hole => is_taken[hole] or hole % step == start)
+    next_start = if all_sides.get(1) == sides { start + 1 } else { 0 }
+    if can_fit(taken, all_sides[1..], next_start) { return true }
+  }
+
+  false
+}
+
+test "finds room just when trying everything does" {
+  set_time_limit(120s)
+  var rng = random.new(1)
+  for holes in [12, 24, 30, 42, 60] {
+    sides = primes.dividing(holes)
+    for _ in 0..400 {
+      blocked = List.filled_by(holes / 8 + rng.below(holes / 4), _ => rng.below(holes))
+      counts = sides.map(_ => rng.below(5))
+      var wanted = List<Int>()
+      for at, count in reverse counts { wanted.grow_by(count, sides[at]) }
+
+      is_blocked = List.filled_by(holes, hole => blocked.has(hole))
+      starts = packed(holes, counts, blocked)
+      expect (starts is not none) == can_fit(is_blocked, wanted)
+      found = starts else continue
+      expect found.map(list => list.size) == counts
+
+      var used = copy blocked
+      for at, list in found {
+        for hole in list.flat_map(start => corners(holes, sides[at], start)) {
+          expect not used.has(hole)
+          used.push(hole)
+        }
+      }
+    }
+  }
 }

@@ -96,6 +96,10 @@ fn search_without_dummies(job: Job, steps: Size) -> Outcome {
 
 // Each search has to use fewer dummies than the best before it.
 fn search_with_dummies(job: Job, steps: Size) -> Outcome {
+  claim result.is_finished
+    == ((every separate.search returned found { found.is_finished })
+      and (every stacked.search returned found { found.is_finished }))
+
   var outcome = separate.search(job, job.holes(), steps)
   for sides in stackable_sides(job) {
     to_beat = if outcome.best is some(best) {

@@ -111,6 +111,9 @@ test "on every rotor, finds its largest figure laid over each of the others" {
     for sides in all_sides {
       masses = combine(holes, [largest, Figure { sides, start: 0, mass: 5 }])
       expect plan(tight_job(masses), enough_steps).setback is none
+
+      // In a mirror, the tubes are in the last ring that the search comes to, and not the first.
+      expect plan(tight_job(masses.reversed()), enough_steps).setback is none
     }
   }
 }
@@ -210,4 +213,30 @@ test "whichever search is cut short, and at whichever step, it rules nothing out
 
   expect search_without_dummies(job, 0).best is none
   expect search_without_dummies(job, 499).best is not none
+}
+
+test "with dummies, figures only share a hole if that saves one" {
+  var rng = random.new(3)
+  for holes in [6, 12, 18, 24] {
+    for _ in 0..100 {
+      masses = List.filled_by(1 + rng.below(holes / 2), _ => 1 + rng.below(6))
+      job = job_of(holes, masses, List.filled_by(rng.below(3), _ => rng.below(holes)))
+      apart = separate.search(job, holes, enough_steps).best else continue
+      planned = plan(job, enough_steps)
+      saved = verified(job, apart).dummy_count() - planned.layout.dummy_count()
+      expect saved > 0 or (saved == 0 and not shares_a_hole(holes, planned.figures))
+    }
+  }
+}
+
+test "a balanced load that has lost a tube needs one dummy at most" {
+  var rng = random.new(4)
+  for holes in [12, 18, 24, 36] {
+    for _ in 0..300 {
+      full = random_job(combine(holes, random_figures(holes, edit rng)), edit rng)
+      var job = full
+      _ = job.samples.remove(rng.below(job.samples.size))
+      expect dummies_used(job) <= 1
+    }
+  }
 }

@@ -11,3 +11,17 @@ test "a search that stopped early is never reported as a proof" {
 
   expect refusal_text(job, :no_layout(:ruled_out, false)).contains("--effort")
 }
+
+test "a refusal says whether the samples were ruled out, and whether more effort could help" {
+  job = job_of(7, [7], blocked: [3])
+  expect refusal_text(job, :no_layout(:ruled_out, true))
+    == "found no balanced layout, even with dummies. The samples can't balance by themselves. "
+      + "Try fewer samples, or even out their masses, or give --empty-tube and --full-tube."
+}
+
+test "gives no reason for dummies if the search that may use them needed none" {
+  plan = planner.plan(job_of(6, [5, 3, 2, 4, 1, 2]), 60)
+  expect plan.setback == :stopped_early
+  expect plan_text(plan, false)
+    .starts_with("Balanced: 6 samples and no dummies in a rotor of 6 holes.\n\n")
+}
