@@ -41,11 +41,7 @@ pub fn combine(holes: Size, figures: [Figure]) -> List<Int> {
   claim result.size == holes and add_up_to(figures, result)
 
   var masses = List.filled(holes, 0)
-  for at, figure in figures {
-    invariant masses.size == holes and add_up_to(figures[..at], masses)
-
-    lay_on(edit masses, figure)
-  }
+  for figure in figures { lay_on(edit masses, figure) }
 
   masses
 }

@@ -121,11 +121,7 @@ fn parse_blocked(lists: [Text], holes: HoleCount) -> List<Bool> {
   }
 
   var is_blocked = List.filled(holes, false)
-  for done, list in lists {
-    invariant every hole, is_set in is_blocked {
-      is_set == lists[..done].any(earlier => names_hole(earlier, hole + 1))
-    }
-
+  for list in lists {
     spec before = is_blocked
     items = list.split(',').list()
     for at, text in items {
