@@ -18,10 +18,12 @@
 4. I'm only asked for dummies after the search without them has failed.
 5. Every dummy is one that I can fill.
 6. If it says that my samples can't balance by themselves, no layout of them does.
+7. The figures that it lists are regular, are called what they are, and add up to the tubes in the
+   table. The diagram shows those same tubes.
 
 ## Other rules that a user would notice
-- Masses are taken as exact. There's no tolerance, and one with a fourth decimal is refused, not
-  rounded.
+- Masses are taken as exact. There's no tolerance, and one that's finer than a milligram is refused,
+  not rounded.
 - The same arguments always give the same layout, since the limit is on steps and not on time.
 - Separate figures are preferred to ones that share holes, unless sharing saves a dummy.
 - On a rotor with three or more prime factors, such as 30, a listed figure may have a negative mass.

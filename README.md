@@ -51,28 +51,47 @@ Build it with `stet build -o rotor`. Then give it the number of holes, and each 
 | `-b`, `--blocked 3,7` | Holes that can't be used. |
 | `--empty-tube GRAMS` | The least that a dummy may weigh, by default the lightest sample. With it, you're told how much water to add. |
 | `--full-tube GRAMS` | The most that a dummy may weigh, by default the heaviest sample. |
-| `--effort N` | Search up to N times as long, from 1 to 100. At 1, a run takes about a second at most. |
+| `--effort N` | Search up to N times as long, from 1 to 100. At 1, a run takes a second or two at most. At 100, it can take a minute and 600 MB or so. |
 
 It exits with 0 for a balanced layout, 1 if it found none, and 2 for a mistake in the arguments.
 
 ## How sure it is
+The proofs are about runs that end without a panic, and they stop at the plan. Putting it into words
+is only tested.
+
 **Proved**
+- The rotor has the holes that you gave, and just those that you listed are blocked. A dummy's
+  limits are the ones that you gave, or else your lightest and heaviest sample. Reading the masses
+  and the samples is only tested.
 - When samples are given their holes, each gets exactly one, and the hole has that sample's mass. A
   hole has room for just one tube.
-- The long division is right: the dividend is the quotient times the divisor, plus the remainder.
+- The remainder is that of these tubes' masses, divided by the polynomial that `cyclotomic` returns
+  for this number of holes. That it's the right polynomial is only tested.
+- A plan's figures add up to its tubes in every hole, with dummies or without.
 - The search with dummies only starts after the search without them has found nothing.
+- The samples are only ruled out by a search that was given figures of all the rotor's primes, and
+  said that it had finished. Finding the primes is only tested, and so is the search itself.
+- Every search is given your job, and 20 million steps for each unit of `--effort`.
 
-**Checked on every run,** with a proof that no layout is made without these checks
+**Checked on every run,** with a proof that no plan is made without these checks
 - The remainder of the tubes' masses is exactly zero.
+- Each figure's corners are evenly spaced around the whole rotor. Since the figures add up to the
+  tubes, that's a second reason why they balance, which needs no polynomial.
 - Every sample has a hole, no blocked hole is used, and each dummy is within its limits.
 - A layout from the search without dummies has none.
 
 **Only tested**
-- The cyclotomic polynomials, for every number of holes up to 1,000, and that a zero remainder means
-  balance, against trigonometry.
-- That the search finds layouts, and that "can't balance by themselves" is true. It's compared with
-  trying everything on rotors of up to 18 holes, with Sivek's theorem for equal tubes on up to 100,
-  and with layouts that are known to balance on up to 60.
-- Reading the arguments, and printing the diagram, the table and the figures.
+- The primes and the cyclotomic polynomial, for every number of holes up to 1,000, and that a zero
+  remainder means balance, against trigonometry.
+- That the search finds layouts, and that "can't balance by themselves" is true.
+  - It's compared with trying everything, for up to five samples on up to 18 holes, and with Sivek's
+    theorem for equal tubes on up to 100.
+  - On every rotor, it has to find the largest figure laid over each of the others, and its rule for
+    which masses balance has to agree with the cyclotomic polynomial.
+  - It mustn't rule out random layouts that are known to balance, on up to 420 holes, or tubes that
+    hold no whole figure, on up to 840. Nor may it once it has run out of steps.
+- That separate figures are preferred, and how few dummies are used.
+- All that's printed. The tests read the diagram, the table and the figures back, and check them
+  against each other and the arguments.
 
 The dummies are the fewest that the search found, which may not be the fewest possible.
