@@ -26,6 +26,13 @@ test "fits more unrelated samples than pairs would" {
   expect dummies_used(job_of(24, masses)) <= 8
 }
 
+// In the first, each tube is 9 lighter or heavier than the one opposite. The 10 has to be on the
+// light pentagon and the 49 on the heavy one, so each pentagon has a dummy.
+test "finds a layout that needs dummies on both of two figures" {
+  expect dummies_used(job_of(10, [10, 11, 11, 20, 34, 43, 49])) == 3
+  expect dummies_used(job_of(10, [16, 25, 27, 43, 46])) == 3
+}
+
 test "refuses what can't be loaded" {
   expect plan(job_of(4, [7; 4], blocked: [0]), enough_steps) fails :too_many_samples
   expect plan(job_of(7, [7], blocked: [3]), enough_steps) fails :no_layout(:ruled_out, true)
