@@ -31,6 +31,7 @@ test "fits more unrelated samples than pairs would" {
 test "finds a layout that needs dummies on both of two figures" {
   expect dummies_used(job_of(10, [10, 11, 11, 20, 34, 43, 49])) == 3
   expect dummies_used(job_of(10, [16, 25, 27, 43, 46])) == 3
+  expect dummies_used(Job { ..job_of(6, [31, 21, 27], blocked: [1]), lightest_dummy: 10 }) == 2
 }
 
 test "refuses what can't be loaded" {
@@ -246,4 +247,41 @@ test "a balanced load that has lost a tube needs one dummy at most" {
       expect dummies_used(job) <= 1
     }
   }
+}
+
+// A balanced load in which every figure of the rotor may have a mass, so that few tubes are alike.
+fn random_load(holes: Int, edit rng: random.Rng) -> List<Int> {
+  percent = [30, 60, 100][rng.below(3)]
+  spread = [4, 40][rng.below(2)]
+  var figures = random_figures(holes, edit rng)
+  for sides in primes.dividing(holes) {
+    for start in 0..holes / sides {
+      if rng.below(100) >= percent { continue }
+      figures.push(Figure { sides, start, mass: 1 + rng.below(spread) })
+    }
+  }
+
+  combine(holes, figures)
+}
+
+// Any layout with dummies is a balanced load that has lost some tubes, so this draws them all. The
+// rotors are those with one prime, or with 2 and one other, where the search has to miss nothing.
+test "a balanced load that has lost some tubes needs no more dummies than it lost" {
+  set_time_limit(120s)
+  holes = each(6, 8, 9, 10, 12, 14, 18, 20, 22, 24)
+  var rng = random.new(holes), stopped = 0
+  for _ in 0..2000 {
+    var job = random_job(random_load(holes, edit rng), edit rng)
+    tubes = job.samples.size
+    rng.shuffle(edit job.samples)
+    job.samples.truncate(1 + rng.below(min(tubes, 8)))
+    lost = tubes - job.samples.size
+
+    outcome = search_with_dummies(job, 1_000_000)
+    if outcome.best is some(best) and verified(job, best).dummy_count() <= lost { continue }
+    expect not outcome.is_finished
+    stopped += 1
+  }
+
+  expect stopped <= 20  // That is 1% of them, with a twentieth of the steps that a user gets.
 }
