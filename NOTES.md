@@ -4,6 +4,11 @@
 - **How far does "the search" go?** Trying every layout can take too long, so each search has a
   limit on its steps. A search that reaches it counts as failed, and dummies may follow. The output
   then says that the search stopped early, and never that no layout exists.
+- **Must it find a layout with dummies whenever there is one?** Given enough steps it does, and with
+  the fewest dummies, unless the hole count has two odd prime factors, as 15, 21, 30 and 60 do.
+  There it doesn't try every mass for a dummy, so it may use extra ones or refuse at any `--effort`.
+  `15 11.192 11.337 10.912 11.071 11.538 11.13 10.688 10.736 --full-tube 11.745` is refused, though
+  seven dummies balance it. To close this would take a solver for the dummies' masses.
 - **May figures share a hole?** We say yes: the tube in that hole weighs the sum of their masses. So
   tubes of 8, 5, 3 and 3 g balance on six holes, as a 5 g pair laid over a 3 g triangle.
 - **What may a dummy weigh?** It has to be a tube that someone can fill. So it's no lighter than the
@@ -28,8 +33,8 @@
 - Separate figures are preferred to ones that share holes, unless sharing saves a dummy.
 - On a rotor with three or more prime factors, such as 30, a listed figure may have a negative mass.
   No tube does.
-- "Found no balanced layout, even with dummies" doesn't mean that none exists, since not every mass
-  is tried for the dummies.
+- "Found no balanced layout, even with dummies" suggests a higher `--effort` if a search stopped
+  early. If it doesn't, then none exists, except on the rotors of the open question above.
 - Samples are S1, S2 and so on in the order given, and dummies D1, D2 and so on clockwise. Names
   needn't differ.
 - More samples than usable holes exits with 1. More than 1,000 is a mistake, and exits with 2.

@@ -90,8 +90,10 @@ is only tested.
     which masses balance has to agree with the cyclotomic polynomial.
   - It mustn't rule out random layouts that are known to balance, on up to 420 holes, or tubes that
     hold no whole figure, on up to 840. Nor may it once it has run out of steps.
-- That separate figures are preferred, and how few dummies are used.
+- That separate figures are preferred, and how few dummies are used. Random balanced loads lose some
+  tubes, on ten rotors of 6 to 24 holes, and a search that finishes may need no more than were lost.
 - All that's printed. The tests read the diagram, the table and the figures back, and check them
   against each other and the arguments.
 
-The dummies are the fewest that the search found, which may not be the fewest possible.
+The dummies are the fewest that the search found. There may be a layout with fewer, or one where it
+found none, if it ran out of steps, or if the hole count has two odd prime factors, as 15 and 30 do.

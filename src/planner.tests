@@ -264,6 +264,14 @@ fn random_load(holes: Int, edit rng: random.Rng) -> List<Int> {
   combine(holes, figures)
 }
 
+// For a job that this many dummies do balance, so the search may only do worse by stopping early.
+fn is_placed(job: Job, dummies: Int, steps: Size) -> Bool {
+  outcome = search_with_dummies(job, steps)
+  if outcome.best is some(best) and verified(job, best).dummy_count() <= dummies { return true }
+  expect not outcome.is_finished
+  false
+}
+
 // Any layout with dummies is a balanced load that has lost some tubes, so this draws them all. The
 // rotors are those with one prime, or with 2 and one other, where the search has to miss nothing.
 test "a balanced load that has lost some tubes needs no more dummies than it lost" {
@@ -277,10 +285,8 @@ test "a balanced load that has lost some tubes needs no more dummies than it los
     job.samples.truncate(1 + rng.below(min(tubes, 8)))
     lost = tubes - job.samples.size
 
-    outcome = search_with_dummies(job, 1_000_000)
-    if outcome.best is some(best) and verified(job, best).dummy_count() <= lost { continue }
-    expect not outcome.is_finished
-    stopped += 1
+    // Most are placed at once, and more steps would only go on looking for a better layout.
+    if not [10_000, 1_000_000].any(steps => is_placed(job, lost, steps)) { stopped += 1 }
   }
 
   expect stopped <= 20  // That is 1% of them, with a twentieth of the steps that a user gets.

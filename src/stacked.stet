@@ -5,8 +5,11 @@
 // masses are a sum of figures just when each box in the grid has an alternating sum of zero. So the
 // holes with a coordinate of 0 are free to hold anything, and they settle the mass of every other.
 //
-// With all the rotor's primes and no dummies, this search misses no balanced layout. It doesn't try
-// every mass for a dummy in a free hole, so it may miss one that needs several dummies.
+// With all the rotor's primes and no dummies, this search misses no balanced layout. A dummy in a
+// free hole could have any mass, so it only tries a few. They're enough if the primes are 2 and one
+// other, since then a ring's opposite holes all differ by the same mass. One pair sets that mass,
+// and each other pair has a sample at either end, or a gap at its light end, or may as well copy
+// the first. With other primes, the search may miss a layout that needs several dummies.
 import ./budget { Budget }
 import ./figures { Figure }
 import ./job { Job }
@@ -36,6 +39,7 @@ type Filler {
   tried: Map<List<Int>, Int> = Map(),  // The fewest dummies that each state was reached with.
   max_dummies: Int,  // This falls with each layout that's found, so that the next is better.
   best: List<Figure>? = none,
+  is_thorough: Bool = false,  // Whether to try more masses for the dummies in free holes.
   budget: Budget,
 }
 
@@ -54,9 +58,19 @@ pub fn search(job: Job, sides: [Int], max_dummies: Size, steps: Size) -> Outcome
     budget: Budget(steps),
   }
 
-  start = Progress { holes_left: job.usable_holes(), samples_left: job.samples.size }
-  filler.start_ring(start) catch _ { return Outcome { best: filler.best, is_finished: false } }
+  filler.run() catch _ { return Outcome { best: filler.best, is_finished: false } }
   Outcome { best: filler.best, is_finished: true }
+}
+
+// The thorough pass is much slower and seldom does better, so it only gets the steps that are left.
+fn Filler.run(edit self) {
+  start = Progress { holes_left: @job.usable_holes(), samples_left: @job.samples.size }
+  @start_ring(start)
+  if @max_dummies <= 0 { return }
+
+  @is_thorough = true
+  @tried.clear()
+  @start_ring(start)
 }
 
 // Names each ring by a blocked hole if it has one, and puts those rings first.
@@ -144,15 +158,29 @@ fn Filler.fill_free(edit self, at: Progress) {
     }
 
     // The last samples may be too few for a ring's free holes. Copies of its origin make them up.
-    origin_mass = @masses[@hole(at, 0)]
-    if origin_mass > 0 and 0 < at.samples_left < @cells.size { @put_dummy(at, origin_mass) }
+    if @is_thorough or 0 < at.samples_left < @cells.size { @put_dummy(at, @masses[@hole(at, 0)]) }
+    if @is_thorough and at.dummies < @max_dummies { @make_way(at) }
   }
 
   @put(at, 0)
 }
 
+// Tries each dummy in this free cell that lets a settled one after it hold a sample.
+fn Filler.make_way(edit self, at: Progress) {
+  for cell in at.cell + 1..@cells.size {
+    if @cells[cell].plus.is_empty() { break }
+
+    // The free cell is still empty, and whatever goes in it is added to this.
+    mass = @settled_mass(at, @cells[cell])
+    @budget.spend(@groups.size)
+    for group in 0..@groups.size {
+      if @groups[group].count > 0 { @put_dummy(at, @groups[group].mass - mass) }
+    }
+  }
+}
+
 fn Filler.fill_settled(edit self, at: Progress) {
-  mass = @total(at, @cells[at.cell].plus) - @total(at, @cells[at.cell].minus)
+  mass = @settled_mass(at, @cells[at.cell])
   if mass == 0 { return @put(at, 0) }
   if @is_blocked(at) { return }
   if @group_by_mass.get(mass) is some(group) and @groups[group].count > 0 {
@@ -185,6 +213,10 @@ fn Filler.hole(self, at: Progress, offset: Int) -> Int { (at.origin + offset) % 
 
 fn Filler.is_blocked(self, at: Progress) -> Bool {
   @job.is_blocked[@hole(at, @cells[at.cell].offset)]
+}
+
+fn Filler.settled_mass(self, at: Progress, cell: Cell) -> Int {
+  @total(at, cell.plus) - @total(at, cell.minus)
 }
 
 fn Filler.total(self, at: Progress, offsets: [Int]) -> Int {
