@@ -68,7 +68,8 @@ is only tested.
 - The remainder is that of these tubes' masses, divided by the polynomial that `cyclotomic` returns
   for this number of holes. That it's the right polynomial is only tested.
 - A plan's figures add up to its tubes in every hole, with dummies or without.
-- The search with dummies only starts after the search without them has found nothing.
+- The search with dummies only starts after the search without them has found nothing. Each is made
+  of several smaller searches, and only finds nothing if none of them found a layout.
 - The samples are only ruled out by a search that was given figures of all the rotor's primes, and
   said that it had finished. Finding the primes is only tested, and so is the search itself.
 - Every search is given your job, and 20 million steps for each unit of `--effort`.

@@ -22,6 +22,12 @@ pub type Plan {
 
 pub type Refusal = too_many_samples | no_layout(setback: Setback, is_finished: Bool)
 
+// Whether every search so far has come back without a layout.
+spec fn has_found_nothing() -> Bool {
+  (every separate.search returned found { found.best is none })
+    and (every stacked.search returned found { found.best is none })
+}
+
 // `steps` is the limit for each search.
 pub fn plan(job: Job, steps: Size) -> Plan {
   claim if succeeds { result.layout.job == job }
@@ -74,6 +80,9 @@ fn verified(job: Job, figures: [Figure]) -> Layout {
 
 // Separate figures go first, since they're the easiest to check by eye.
 fn search_without_dummies(job: Job, steps: Size) -> Outcome {
+  // It never drops a layout that one of its searches found.
+  claim (result.best is none) == has_found_nothing()
+
   // It only gives up with the answer of a search that had figures of all the rotor's primes.
   claim if result.best is none {
     if primes.dividing(job.holes()).size == 1 {
@@ -96,6 +105,7 @@ fn search_without_dummies(job: Job, steps: Size) -> Outcome {
 
 // Each search has to use fewer dummies than the best before it.
 fn search_with_dummies(job: Job, steps: Size) -> Outcome {
+  claim (result.best is none) == has_found_nothing()
   claim result.is_finished
     == ((every separate.search returned found { found.is_finished })
       and (every stacked.search returned found { found.is_finished }))
