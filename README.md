@@ -73,6 +73,10 @@ is only tested.
 - The samples are only ruled out by a search that was given figures of all the rotor's primes, and
   said that it had finished. Finding the primes is only tested, and so is the search itself.
 - Every search is given your job, and 20 million steps for each unit of `--effort`.
+- Samples that fit in the usable holes are only refused after the search with dummies has found
+  nothing too, with all the rotor's primes and as many dummies as could fit. A refusal passes on
+  whether the searches said that they had finished.
+- Once the arguments are accepted, it exits with 0 if there's a plan, and with 1 if there isn't.
 
 **Checked on every run,** with a proof that no plan is made without these checks
 - The remainder of the tubes' masses is exactly zero.

@@ -9,6 +9,8 @@ import ./report
 const steps_per_effort = 20_000_000
 
 fn report_error(exit_code: u8, message: Str) -> u8 {
+  claim result == exit_code
+
   io.report(exit_code, "rotor: {system.unquoted_line(message)}")
 }
 
@@ -23,6 +25,10 @@ fn main() -> u8 {
   // It only prints a layout that the planner made.
   claim before report.plan_text(printed, _) { planner.plan returned printed }
   claim before Console.print(_) { report.plan_text returned _ }
+
+  // Once it has a job, it exits with 0 if there's a plan, and with 1 if there isn't.
+  claim if planner.plan returned _ { result == 0 }
+  claim if planner.plan failed _ { result == 1 }
 
   given = cli.read<Options>("rotor") catch e { return cli.report(e) }
   job = given.job() catch e { return report_error(2, e.message) }

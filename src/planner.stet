@@ -43,9 +43,20 @@ pub fn plan(job: Job, steps: Size) -> Plan {
     every slot in result.layout.slots { slot is not :dummy(_) }
   }
 
-  // The samples are only ruled out by a search that ran to its end.
+  // The samples are only ruled out by a search that ran to its end, and it's only said to have
+  // stopped early if it did.
   claim if (succeeds and result.setback == :ruled_out) or fails Refusal.no_layout(:ruled_out, _) {
     search_without_dummies(job, steps) returned Outcome { best: none, is_finished: true }
+  }
+
+  claim if (succeeds and result.setback == :stopped_early)
+      or fails Refusal.no_layout(:stopped_early, _) {
+    search_without_dummies(job, steps) returned Outcome { best: none, is_finished: false }
+  }
+
+  // It only refuses after the search with dummies has failed too, and says whether that finished.
+  claim if fails Refusal.no_layout(_, is_finished) {
+    search_with_dummies(job, steps) returned Outcome { best: none, is_finished }
   }
 
   // Every search gets this job, and all of the steps.
@@ -109,6 +120,13 @@ fn search_with_dummies(job: Job, steps: Size) -> Outcome {
   claim result.is_finished
     == ((every separate.search returned found { found.is_finished })
       and (every stacked.search returned found { found.is_finished }))
+
+  // Before it gives up, it has allowed a dummy in every hole but one, with all the rotor's primes.
+  claim if result.best is none {
+    sides = primes.dividing(job.holes())
+    separate.search(job, job.holes(), steps) called
+      and (sides.size == 1 or stacked.search(job, sides, job.holes() - 1, steps) called)
+  }
 
   var outcome = separate.search(job, job.holes(), steps)
   for sides in stackable_sides(job) {
