@@ -3,7 +3,8 @@
 ## Open questions about the spec
 - **How far does "the search" go?** Trying every layout can take too long, so each search has a
   limit on its steps. A search that reaches it counts as failed, and dummies may follow. The output
-  then says that the search stopped early, and never that no layout exists.
+  then says that the search stopped early, and never that no layout exists. There's no limit
+  on memory, which grows with the steps: one load on 600 holes takes 2.8 GB at `--effort 100`.
 - **Must it find a layout with dummies whenever there is one?** Given enough steps it does, and with
   the fewest dummies, unless the hole count has two odd prime factors, as 15, 21, 30 and 60 do.
   There it doesn't try every mass for a dummy, so it may use extra ones or refuse at any `--effort`.
@@ -13,6 +14,9 @@
   tubes of 8, 5, 3 and 3 g balance on six holes, as a 5 g pair laid over a 3 g triangle.
 - **What may a dummy weigh?** It has to be a tube that someone can fill. So it's no lighter than the
   lightest sample and no heavier than the heaviest, unless the user gives the tube's own limits.
+- **May a sample come after `--blocked`?** We say yes, so `12 5 5 --blocked 3 7`, with a space for
+  the comma, blocks only hole 3 and adds a sample of 7 g. Refusing samples after an option would
+  catch that slip, but also refuse `12 --blocked 3 5 5`.
 - **How large is the input?** The spec gives no sizes. We take 2 to 1,000 holes, and masses from
   0.001 to 1,000,000 g in whole milligrams, so that all arithmetic is exact.
 

@@ -51,9 +51,10 @@ Build it with `stet build -o rotor`. Then give it the number of holes, and each 
 | `-b`, `--blocked 3,7` | Holes that can't be used. |
 | `--empty-tube GRAMS` | The least that a dummy may weigh, by default the lightest sample. With it, you're told how much water to add. |
 | `--full-tube GRAMS` | The most that a dummy may weigh, by default the heaviest sample. |
-| `--effort N` | Search up to N times as long, from 1 to 100. At 1, a run takes a second or two at most. At 100, it can take a minute and 600 MB or so. |
+| `--effort N` | Search up to N times as long, from 1 to 100. A hard load on a large rotor can take 4 seconds and 50 MB for each unit, so minutes and gigabytes at 100. |
 
 It exits with 0 for a balanced layout, 1 if it found none, and 2 for a mistake in the arguments.
+If its output can't be written, it exits with 101, or with 141 for a closed pipe.
 
 ## How sure it is
 The proofs are about runs that end without a panic, and they stop at the plan. Putting it into words
