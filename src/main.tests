@@ -95,6 +95,70 @@ test "exits with 2 for a mistake in the arguments" with scenarios {
   })
 }
 
+fn cut_off_error(sample: Str) -> CommandResult {
+  CommandResult {
+    exit_code: 2,
+    stderr: "rotor: \"{sample}\" comes after an option. Keep HOLES and the samples together, and "
+      + "put commas between blocked holes, as in 3,7.\n",
+  }
+}
+
+test "refuses a sample that an option cuts off from HOLES" with scenarios {
+  with_tool(() => {
+    expect run_command("12 5 5 --blocked 3 7") == cut_off_error("7")
+    expect run_command("12 5 5 --blocked=3 7") == cut_off_error("7")
+    expect run_command("12 5 5 -b3 7 9") == cut_off_error("7")
+    expect run_command("12 5 5 -b 3 -- 7") == cut_off_error("7")
+    expect run_command("12 -b 3 liver=5 5") == cut_off_error("liver=5")
+    expect run_command("12 5 5 --empty-tube 1 5") == cut_off_error("5")
+  })
+}
+
+test "options may come before HOLES and after the last sample" with scenarios {
+  expected = """
+    Balanced: 2 samples and no dummies in a rotor of 12 holes.
+
+                 1
+          12         2:S1
+
+      11                 3:##
+
+
+    10           +           4
+
+
+       9                   5
+
+         8:S2          6
+               7:##
+
+    S is a sample, D a dummy and ## a blocked hole. The rest stay empty.
+
+    Hole  Tube     Mass  Contents
+       2  S1    5.000 g  sample
+       8  S2    5.000 g  sample
+
+    Figures:
+      pair of 5.000 g in holes 2, 8
+
+    Check: the polynomial of the masses leaves remainder 0 when it's divided by
+      Phi_12(x) = x^4 - x^2 + 1
+    """
+  with_tool(() => {
+    for arguments in ["-b 3 12 5 5 -b 7", "12 5 5 -b 3,7", "-b 3,7 12 5 -- 5"] {
+      expect run_command(arguments) == CommandResult { stdout: "{expected}\n" }
+    }
+  })
+}
+
+test "--help works wherever it is" with scenarios {
+  with_tool(() => {
+    help = run_command("--help")
+    expect help.exit_code == 0 and help.stdout.starts_with("usage: rotor")
+    for arguments in ["12 --help 5", "12 5 -b 3 7 -h"] { expect run_command(arguments) == help }
+  })
+}
+
 fn expect_answered(request: Request) {
   run = run_command(request.arguments())
   expect run is CommandResult { exit_code: 0, stderr: "", .. }
