@@ -114,6 +114,67 @@ test "refuses a sample that an option cuts off from HOLES" with scenarios {
   })
 }
 
+table OptionKind | long_name: Str | value: Str {
+  blocked        | "--blocked"    | "3"
+  empty_tube     | "--empty-tube" | "1"
+  full_tube      | "--full-tube"  | "9"
+  effort         | "--effort"     | "2"
+}
+
+type Spelling = spaced | joined | short_spaced | short_joined
+type Piece = operand | option(OptionKind, Spelling)
+type Pieces = List<Piece> where it.size <= 7
+
+// Only --blocked has a short name.
+table spelled(kind: OptionKind, spelling: Spelling) -> Text {
+  :blocked | :short_spaced            => "-b {kind.value}"
+  :blocked | :short_joined            => "-b{kind.value}"
+  _        | :spaced or :short_spaced => "{kind.long_name} {kind.value}"
+  _        | :joined or :short_joined => "{kind.long_name}={kind.value}"
+}
+
+test "in any order and spelling, the samples are just those that stand with HOLES" (
+  drawn: Pieces,
+  dashes_at: u8?,
+) with scenarios {
+  missing = max(2 - drawn.count(piece => piece is :operand), 0)
+  pieces = drawn + List.filled(missing, Piece.operand)
+  var typed = List<Text>(), operands = List<Text>(), options = List<Text>()
+  var cut_off = List<Text>(), is_interrupted = false, after_options = 0
+  for piece in pieces {
+    match piece {
+      :operand => {
+        // A name may start like a negative number, and that doesn't make it an option.
+        prefix = if operands.size % 2 == 0 { "-" } else { "n" }
+        operand = if operands.is_empty() { "12" } else { "{prefix}{operands.size}=5" }
+        if is_interrupted { cut_off.push(operand) }
+        operands.push(operand)
+        typed.push(operand)
+      }
+      :option(kind, spelling) => {
+        is_interrupted = not operands.is_empty()
+        options.push(spelled(kind, :spaced))
+        typed.push(spelled(kind, spelling))
+        after_options = typed.size
+      }
+    }
+  }
+
+  if dashes_at is some(at) {
+    typed.insert(after_options + Int(at) % (typed.size - after_options + 1), "--")
+  }
+
+  with_tool(() => {
+    run = run_command(typed.join(" "))
+    if cut_off.first() is some(sample) {
+      expect run == cut_off_error(sample)
+    } else {
+      expect run.stdout.starts_with("Balanced: {(operands.size - 1).with_noun("sample")} and")
+      expect run == run_command((operands + options).join(" "))
+    }
+  })
+}
+
 test "options may come before HOLES and after the last sample" with scenarios {
   expected = """
     Balanced: 2 samples and no dummies in a rotor of 12 holes.
