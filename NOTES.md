@@ -14,9 +14,6 @@
   tubes of 8, 5, 3 and 3 g balance on six holes, as a 5 g pair laid over a 3 g triangle.
 - **What may a dummy weigh?** It has to be a tube that someone can fill. So it's no lighter than the
   lightest sample and no heavier than the heaviest, unless the user gives the tube's own limits.
-- **May a sample come after `--blocked`?** We say yes, so `12 5 5 --blocked 3 7`, with a space for
-  the comma, blocks only hole 3 and adds a sample of 7 g. Refusing samples after an option would
-  catch that slip, but also refuse `12 --blocked 3 5 5`.
 - **How large is the input?** The spec gives no sizes. We take 2 to 1,000 holes, and masses from
   0.001 to 1,000,000 g in whole milligrams, so that all arithmetic is exact.
 
@@ -29,6 +26,7 @@
 6. If it says that my samples can't balance by themselves, no layout of them does.
 7. The figures that it lists are regular, are called what they are, and add up to the tubes in the
    table. The diagram shows those same tubes.
+8. Nothing that I type after an option that follows HOLES is ever taken for a sample.
 
 ## Other rules that a user would notice
 - Masses are taken as exact. There's no tolerance, and one that's finer than a milligram is refused,
@@ -41,6 +39,8 @@
   early. If it doesn't, then none exists, except on the rotors of the open question above.
 - Samples are S1, S2 and so on in the order given, and dummies D1, D2 and so on clockwise. Names
   needn't differ.
+- An option between HOLES and a sample exits with 2, and the message quotes the first sample that's
+  cut off. `--` by itself isn't an option, and `--help` works anywhere before it.
 - More samples than usable holes exits with 1. More than 1,000 is a mistake, and exits with 2.
 - `--empty-tube` can't be above the lightest sample, nor `--full-tube` below the heaviest.
 - A rotor that doesn't fit in 80 columns as a circle, as with more than 36 holes, is drawn in rows.

@@ -53,6 +53,11 @@ Build it with `stet build -o rotor`. Then give it the number of holes, and each 
 | `--full-tube GRAMS` | The most that a dummy may weigh, by default the heaviest sample. |
 | `--effort N` | Search up to N times as long, from 1 to 100. A hard load on a large rotor can take 4 seconds and 50 MB for each unit, so minutes and gigabytes at 100. |
 
+Keep `HOLES` and the samples together. Options go before them, after them, or both, and a sample that
+comes after an option that follows `HOLES` is refused. That catches a space for the comma in
+`12 5 5 --blocked 3 7`. It can't catch it before `HOLES`: `-b 3 7 12 5 5` is a rotor of 7 holes,
+with samples of 12, 5 and 5 g.
+
 It exits with 0 for a balanced layout, 1 if it found none, and 2 for a mistake in the arguments.
 If its output can't be written, it exits with 101, or with 141 for a closed pipe.
 
@@ -61,6 +66,9 @@ The proofs are about runs that end without a panic, and they stop at the plan. P
 is only tested.
 
 **Proved**
+- Nothing is planned until the order of the arguments has been checked, and the check finds a sample
+  that's cut off just when an option comes between `HOLES` and a sample. Handing it the arguments,
+  telling options from samples, and refusing with the right sample's name are only tested.
 - The rotor has the holes that you gave, and just those that you listed are blocked. A dummy's
   limits are the ones that you gave, or else your lightest and heaviest sample. Reading the masses
   and the samples is only tested.

@@ -22,6 +22,9 @@ fn main() -> u8 {
     }
   }
 
+  // It plans nothing until the order of the arguments has passed its check.
+  claim before planner.plan(_, _) { options.check_order returned _ }
+
   // It only prints a layout that the planner made.
   claim before report.plan_text(printed, _) { planner.plan returned printed }
   claim before Console.print(_) { report.plan_text returned _ }
@@ -31,6 +34,8 @@ fn main() -> u8 {
   claim if planner.plan failed _ { result == 1 }
 
   given = cli.read<Options>("rotor") catch e { return cli.report(e) }
+  arguments = Env.args()
+  options.check_order(arguments.map(word => word[..])) catch e { return report_error(2, e.message) }
   job = given.job() catch e { return report_error(2, e.message) }
   plan = planner.plan(job, given.effort * steps_per_effort) catch refusal {
     return report_error(1, report.refusal_text(job, refusal))

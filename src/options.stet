@@ -25,7 +25,50 @@ pub Options is cli.Cli {
   effort as "--effort N"
 }
 
+// Options doesn't say what order things were typed in, so the command line is read again as a list
+// of these. Each option needs a case here too.
+type Word = operand(Text) | blocked(Text) | empty_tube(Text) | full_tube(Text) | effort(Text)
+data CommandLine { words: List<Word> }
+
+Word is cli.Cli { operand as "OPERAND", blocked as "-b --blocked" }
+CommandLine is cli.Cli
+
 pub data BadInput { message: Text }
+
+// For arguments that have been read as Options. In `12 5 5 --blocked 3 7`, the 7 was meant for a
+// hole, so it mustn't pass for a sample.
+pub fn check_order(arguments: [Str]) {
+  line = cli.parse<CommandLine>("rotor", arguments) catch e { panic("Word lacks an option: {e}") }
+  if first_cut_off(line.words) is some(sample) {
+    fail BadInput {
+      message: "\"{sample}\" comes after an option. Keep HOLES and the samples together, and put "
+        + "commas between blocked holes, as in 3,7.",
+    }
+  }
+}
+
+// Returns the first sample that has an option between it and HOLES, which is the first operand.
+fn first_cut_off(words: [Word]) -> Text? {
+  // It's none just when there's nothing but operands between any two operands.
+  claim (result is none) == every last in 0..words.size {
+    every first in 0..last {
+      if words[first] is :operand(_) and words[last] is :operand(_) {
+        every between in first..last { words[between] is :operand(_) }
+      }
+    }
+  }
+
+  var has_holes = false, is_interrupted = false
+  for word in words {
+    match word {
+      :operand(text) if is_interrupted => return text
+      :operand(_) => has_holes = true
+      else => is_interrupted = has_holes
+    }
+  }
+
+  none
+}
 
 // As many equal samples as one argument gives.
 data Batch { sample: Sample, count: Int }
