@@ -82,6 +82,28 @@ test "exits with 1, and prints no layout, if it finds none" with scenarios {
   })
 }
 
+fn ruled_out_error(advice: Str) -> CommandResult {
+  CommandResult {
+    exit_code: 1,
+    stderr: "rotor: found no balanced layout, even with dummies. The samples can't balance by "
+      + "themselves. {advice}\n",
+  }
+}
+
+test "doesn't advise a dummy limit that was given, or any if there's no hole for a dummy"
+    with scenarios {
+  with_tool(() => {
+    expect run_command("4 50 51 52 --empty-tube 12 --full-tube 60")
+      == ruled_out_error("Try fewer samples, or even out their masses.")
+    expect run_command("6 50 51 53 57 65 81")
+      == ruled_out_error("Try fewer samples, or even out their masses.")
+    expect run_command("5 50 51 --full-tube 60 -b 1")
+      == ruled_out_error("Try fewer samples, or even out their masses, or give --empty-tube.")
+    expect run_command("5 50 51 --empty-tube 12 -b 1")
+      == ruled_out_error("Try fewer samples, or even out their masses, or give --full-tube.")
+  })
+}
+
 test "exits with 2 for a mistake in the arguments" with scenarios {
   with_tool(() => {
     expect run_command("12 1 -b 13") == CommandResult {
