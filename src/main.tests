@@ -104,6 +104,27 @@ test "doesn't advise a dummy limit that was given, or any if there's no hole for
   })
 }
 
+test "a refusal names just the dummy limits that were left out, if a dummy has a hole"
+    with scenarios {
+  holes = each(5, 7)  // On a prime rotor, no dummy makes up for unequal samples.
+  blocked = each(0, 1, 3)
+  spare = each(0..=min(2, holes - blocked - 2))
+  request = Request {
+    holes,
+    masses: List.filled_by(holes - blocked - spare, at => 5000 + at),
+    blocked: List.filled_by(blocked, at => at + 1),
+    empty_tube: if each(false, true) { 5000 } else { none },  // That's the same as its default.
+    full_tube: if each(false, true) { 9000 } else { none },
+  }
+
+  with_tool(() => {
+    run = run_command(request.arguments())
+    expect run.exit_code == 1 and run.stderr.contains("found no balanced layout")
+    expect run.stderr.contains("--empty-tube") == (spare > 0 and request.empty_tube is none)
+    expect run.stderr.contains("--full-tube") == (spare > 0 and request.full_tube is none)
+  })
+}
+
 test "exits with 2 for a mistake in the arguments" with scenarios {
   with_tool(() => {
     expect run_command("12 1 -b 13") == CommandResult {
