@@ -38,7 +38,7 @@ fn main() -> u8 {
   options.check_order(arguments.map(word => word[..])) catch e { return report_error(2, e.message) }
   job = given.job() catch e { return report_error(2, e.message) }
   plan = planner.plan(job, given.effort * steps_per_effort) catch refusal {
-    return report_error(1, report.refusal_text(job, refusal))
+    return report_error(1, report.refusal_text(job, refusal, given))
   }
 
   for line in report.plan_text(plan, given.empty_tube is not none).lines() { Console.print(line) }

@@ -5,6 +5,7 @@ import ./diagram
 import ./figures { Figure, corners }
 import ./job { Grams, Job }
 import ./layout { Layout }
+import ./options { Options }
 import ./planner { Plan, Refusal, Setback }
 import ./polynomial
 
@@ -23,7 +24,7 @@ pub fn plan_text(plan: Plan, is_empty_tube_known: Bool) -> Text {
   ].join("\n")
 }
 
-pub fn refusal_text(job: Job, refusal: Refusal) -> Text {
+pub fn refusal_text(job: Job, refusal: Refusal, given: Options) -> Text {
   match refusal {
     :too_many_samples => {
       usable = job.usable_holes().with_noun("usable hole")
@@ -31,7 +32,7 @@ pub fn refusal_text(job: Job, refusal: Refusal) -> Text {
     }
     :no_layout(setback, is_finished) => {
       advice = if is_finished and setback is :ruled_out {
-        "Try fewer samples, or even out their masses, or give --empty-tube and --full-tube."
+        load_advice(job, given)
       } else {
         "A higher --effort may find one, or try fewer samples, or even out their masses."
       }
@@ -39,6 +40,26 @@ pub fn refusal_text(job: Job, refusal: Refusal) -> Text {
       "found no balanced layout, even with dummies. {setback_text(setback)} {advice}"
     }
   }
+}
+
+fn load_advice(job: Job, given: Options) -> Text {
+  limits = limits_to_suggest(job, given)
+  or_give = if limits.is_empty() { "" } else { ", or give {limits.join(" and ")}" }
+  "Try fewer samples, or even out their masses{or_give}."
+}
+
+fn limits_to_suggest(job: Job, given: Options) -> List<Text> {
+  // It suggests a limit just when that was left out, and a usable hole is left for a dummy.
+  spec has_spare_hole = job.is_blocked.count_of(false) > job.samples.size
+  claim result.has("--empty-tube") == (has_spare_hole and given.empty_tube is none)
+  claim result.has("--full-tube") == (has_spare_hole and given.full_tube is none)
+
+  if job.samples.size >= job.usable_holes() { return [] }
+
+  var limits = List<Text>()
+  if given.empty_tube is none { limits.push("--empty-tube") }
+  if given.full_tube is none { limits.push("--full-tube") }
+  limits
 }
 
 table setback_text(setback: Setback) -> Str {
