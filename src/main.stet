@@ -29,6 +29,10 @@ fn main() -> u8 {
   claim before report.plan_text(printed, _) { planner.plan returned printed }
   claim before Console.print(_) { report.plan_text returned _ }
 
+  // Its advice goes by the options that were given.
+  claim before report.plan_text(_, told) { cli.read<Options>(_, _, _, _, _) returned told }
+  claim before report.refusal_text(_, _, told) { cli.read<Options>(_, _, _, _, _) returned told }
+
   // Once it has a job, it exits with 0 if there's a plan, and with 1 if there isn't.
   claim if planner.plan returned _ { result == 0 }
   claim if planner.plan failed _ { result == 1 }
@@ -41,6 +45,6 @@ fn main() -> u8 {
     return report_error(1, report.refusal_text(job, refusal, given))
   }
 
-  for line in report.plan_text(plan, given.empty_tube is not none).lines() { Console.print(line) }
+  for line in report.plan_text(plan, given).lines() { Console.print(line) }
   0
 }

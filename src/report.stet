@@ -13,12 +13,12 @@ const line_width = 80.0
 
 // If the empty tube's mass is known, it's the job's lightest dummy, and the rest of a dummy is
 // water.
-pub fn plan_text(plan: Plan, is_empty_tube_known: Bool) -> Text {
+pub fn plan_text(plan: Plan, given: Options) -> Text {
   holes = plan.layout.slots.size
   [
     summary(plan),
     loading_diagram(plan.layout),
-    tube_table(plan.layout, is_empty_tube_known),
+    tube_table(plan.layout, given.empty_tube is not none),
     figure_list(holes, plan.figures),
     check_text(holes),
   ].join("\n")

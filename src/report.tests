@@ -1,3 +1,4 @@
+import cli
 import ./helpers { job_of }
 
 // The wording takes the holes and the samples from the job, and only the options from here.
@@ -6,7 +7,7 @@ fn no_options() -> Options { Options { holes: 2, samples: ["1"] } }
 test "a search that stopped early is never reported as a proof" {
   // There are enough steps to pair these with dummies, but not to try every way of stacking them.
   job = job_of(30, [1000, 1013, 1107, 1451, 1877, 1999])
-  stopped = plan_text(planner.plan(job, 1000), false)
+  stopped = plan_text(planner.plan(job, 1000), no_options())
   for text in [stopped, refusal_text(job, :no_layout(:stopped_early, true), no_options())] {
     expect text.contains("stopped at its limit") and text.contains("--effort")
     expect not text.contains("can't balance")
@@ -22,9 +23,37 @@ test "a refusal says whether the samples were ruled out, and whether more effort
       + "Try fewer samples, or even out their masses, or give --empty-tube and --full-tube."
 }
 
+fn options_at(effort: Int) -> Options? {
+  cli.parse<Options>("rotor", ["2", "1", "--effort", "{effort}"]) catch _ { none }
+}
+
+test "it advises a higher effort just when a search stopped early, and it would take a higher one" {
+  job = job_of(30, [1000, 1013, 1107, 1451, 1877, 1999])
+  stopped = planner.plan(job, 1000)
+  finished = planner.plan(job_of(4, [5]), 1000)
+  for effort in 1..=100 {
+    given = options_at(effort) else panic("the effort is in range")
+    can_go_higher = options_at(effort + 1) is not none
+    for (text, has_stopped) in [
+      (plan_text(stopped, given), true),
+      (plan_text(finished, given), false),
+      (refusal_text(job, :no_layout(:stopped_early, false), given), true),
+      (refusal_text(job, :no_layout(:stopped_early, true), given), true),
+      (refusal_text(job, :no_layout(:ruled_out, false), given), true),
+      (refusal_text(job, :no_layout(:ruled_out, true), given), false),
+      (refusal_text(job, :too_many_samples, given), false),
+    ] {
+      expect text.contains("--effort") == (has_stopped and can_go_higher)
+
+      // One way or the other, a search that stopped early always shows.
+      expect (text.contains("--effort") or text.contains("stopped at its limit")) == has_stopped
+    }
+  }
+}
+
 test "gives no reason for dummies if the search that may use them needed none" {
   plan = planner.plan(job_of(6, [5, 3, 2, 4, 1, 2]), 60)
   expect plan.setback == :stopped_early
-  expect plan_text(plan, false)
+  expect plan_text(plan, no_options())
     .starts_with("Balanced: 6 samples and no dummies in a rotor of 6 holes.\n\n")
 }
