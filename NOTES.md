@@ -27,8 +27,8 @@
 7. The figures that it lists are regular, are called what they are, and add up to the tubes in the
    table. The diagram shows those same tubes.
 8. Nothing that I type after an option that follows HOLES is ever taken for a sample.
-9. It never advises a dummy limit that I've already given, or any dummy limit when no dummy could
-   fit.
+9. It never advises an effort above 100, a dummy limit that I've already given, or any dummy limit
+   when no dummy could fit.
 
 ## Other rules that a user would notice
 - Masses are taken as exact. There's no tolerance, and one that's finer than a milligram is refused,
@@ -37,11 +37,14 @@
 - Separate figures are preferred to ones that share holes, unless sharing saves a dummy.
 - On a rotor with three or more prime factors, such as 30, a listed figure may have a negative mass.
   No tube does.
-- "Found no balanced layout, even with dummies" suggests a higher `--effort` if a search stopped
-  early. If it doesn't, then none exists, except on the rotors of the open question above.
-- If no search stopped early, that refusal ends "Try fewer samples, or even out their masses." If a
-  usable hole is left for a dummy, the sentence goes on to name the limits that I left out, as in
-  ", or give --empty-tube and --full-tube."
+- Below `--effort 100`, "found no balanced layout, even with dummies" suggests a higher effort if a
+  search stopped early. Otherwise it ends "Try fewer samples, or even out their masses." If a usable
+  hole is left for a dummy, that sentence goes on to name the limits that I left out, as in ", or
+  give --empty-tube and --full-tube."
+- At 100, a layout or a refusal still says if the search without dummies stopped at its limit. If
+  only the one with dummies did, a refusal says so just before its advice.
+- If that refusal neither suggests a higher effort nor says that a search stopped, then no layout
+  exists within the dummy limits, unless the hole count has two odd prime factors.
 - Samples are S1, S2 and so on in the order given, and dummies D1, D2 and so on clockwise. Names
   needn't differ.
 - An option between HOLES and a sample exits with 2, and the message quotes the first sample that's

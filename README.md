@@ -85,6 +85,8 @@ is only tested.
 - Samples that fit in the usable holes are only refused after the search with dummies has found
   nothing too, with all the rotor's primes and as many dummies as could fit. A refusal passes on
   whether the searches said that they had finished.
+- The dummy limits that it picks to suggest are just those that you left out, and none unless a
+  usable hole is left for a dummy. When a refusal names them, and how, is only tested.
 - Once the arguments are accepted, it exits with 0 if there's a plan, and with 1 if there isn't.
 
 **Checked on every run,** with a proof that no plan is made without these checks
@@ -108,6 +110,8 @@ is only tested.
   tubes, on ten rotors of 6 to 24 holes, and a search that finishes may need no more than were lost.
 - All that's printed. The tests read the diagram, the table and the figures back, and check them
   against each other and the arguments.
+- That a higher `--effort` is never suggested at 100. The wording is tried at every effort.
+  slow/highest_effort.sh, which the gate doesn't run, takes real searches to their limit at 100.
 
 The dummies are the fewest that the search found. There may be a layout with fewer, or one where it
 found none, if it ran out of steps, or if the hole count has two odd prime factors, as 15 and 30 do.

@@ -2,8 +2,10 @@
 import cli
 import ./job { Job, Mass, Sample, max_holes }
 
+const max_effort = 100
+
 type HoleCount = Int where 2 <= it <= max_holes, "has to be from 2 to 1000"
-type Effort = Int where 1 <= it <= 100, "has to be from 1 to 100"
+type Effort = Int where 1 <= it <= max_effort, "has to be from 1 to 100"
 type Batches = List<Text> where it.size > 0
 
 // Places sample tubes around a centrifuge rotor so that their weights cancel exactly.
@@ -72,6 +74,8 @@ fn first_cut_off(words: [Word]) -> Text? {
 
 // As many equal samples as one argument gives.
 data Batch { sample: Sample, count: Int }
+
+pub fn Options.can_raise_effort(self) -> Bool { @effort < max_effort }
 
 pub fn Options.job(self) -> Job {
   claim if succeeds {

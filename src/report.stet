@@ -11,12 +11,10 @@ import ./polynomial
 
 const line_width = 80.0
 
-// If the empty tube's mass is known, it's the job's lightest dummy, and the rest of a dummy is
-// water.
 pub fn plan_text(plan: Plan, given: Options) -> Text {
   holes = plan.layout.slots.size
   [
-    summary(plan),
+    summary(plan, given),
     loading_diagram(plan.layout),
     tube_table(plan.layout, given.empty_tube is not none),
     figure_list(holes, plan.figures),
@@ -33,8 +31,12 @@ pub fn refusal_text(job: Job, refusal: Refusal, given: Options) -> Text {
     :no_layout(setback, is_finished) => {
       advice = if is_finished and setback is :ruled_out {
         load_advice(job, given)
-      } else {
+      } else if given.can_raise_effort() {
         "A higher --effort may find one, or try fewer samples, or even out their masses."
+      } else if setback is :ruled_out {
+        "The search with dummies stopped at its limit. {load_advice(job, given)}"
+      } else {
+        load_advice(job, given)
       }
 
       "found no balanced layout, even with dummies. {setback_text(setback)} {advice}"
@@ -67,14 +69,14 @@ table setback_text(setback: Setback) -> Str {
   :stopped_early => "The search without dummies stopped at its limit."
 }
 
-fn summary(plan: Plan) -> Text {
+fn summary(plan: Plan, given: Options) -> Text {
   samples = plan.layout.job.samples.size.with_noun("sample")
   count = plan.layout.dummy_count()
   dummies = if count == 0 { "no dummies" } else { count.with_noun("dummy", "dummies") }
   var text = "Balanced: {samples} and {dummies} in a rotor of {plan.layout.slots.size} holes.\n"
   if count > 0 and plan.setback is some(setback) {
     text.add("{setback_text(setback)}\n")
-    if setback is :stopped_early {
+    if setback is :stopped_early and given.can_raise_effort() {
       text.add("A higher --effort may find a layout that needs none.\n")
     }
   }
@@ -106,6 +108,8 @@ fn loading_diagram(layout: Layout) -> Text {
   "{diagram.draw(contents)}\nS is a sample, D a dummy and ## a blocked hole. The rest stay empty.\n"
 }
 
+// If the empty tube's mass is known, it's the job's lightest dummy, and the rest of a dummy is
+// water.
 fn tube_table(layout: Layout, is_empty_tube_known: Bool) -> Text {
   labels = tube_labels(layout)
   var rows: List<List<Text>> = [["Hole", "Tube", "Mass", "Contents"]]

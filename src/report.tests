@@ -51,6 +51,36 @@ test "it advises a higher effort just when a search stopped early, and it would 
   }
 }
 
+test "a refusal at the highest effort says which search stopped, and below it asks for more" {
+  job = job_of(7, [7], blocked: [3])
+  refused = "found no balanced layout, even with dummies."
+  ruled_out = "{refused} The samples can't balance by themselves."
+  stopped = "{refused} The search without dummies stopped at its limit."
+
+  highest = Options { ..no_options(), effort: 100, full_tube: "9" }
+  advice = "Try fewer samples, or even out their masses, or give --empty-tube."
+  expect refusal_text(job, :no_layout(:ruled_out, true), highest) == "{ruled_out} {advice}"
+  expect refusal_text(job, :no_layout(:ruled_out, false), highest)
+    == "{ruled_out} The search with dummies stopped at its limit. {advice}"
+  expect refusal_text(job, :no_layout(:stopped_early, each(false, true)), highest)
+    == "{stopped} {advice}"
+
+  lower = Options { ..highest, effort: 99 }
+  more = "A higher --effort may find one, or try fewer samples, or even out their masses."
+  expect refusal_text(job, :no_layout(:ruled_out, false), lower) == "{ruled_out} {more}"
+  expect refusal_text(job, :no_layout(:stopped_early, each(false, true)), lower)
+    == "{stopped} {more}"
+}
+
+test "a layout at the highest effort leaves out just the line that asks for more" {
+  plan = planner.plan(job_of(30, [1000, 1013, 1107, 1451, 1877, 1999]), 1000)
+  stopped = "The search without dummies stopped at its limit.\n"
+  more = "A higher --effort may find a layout that needs none.\n"
+  lower = plan_text(plan, Options { ..no_options(), effort: 99 })
+  expect lower.contains("{stopped}{more}")
+  expect plan_text(plan, Options { ..no_options(), effort: 100 }) == lower.replace(more, "")
+}
+
 test "gives no reason for dummies if the search that may use them needed none" {
   plan = planner.plan(job_of(6, [5, 3, 2, 4, 1, 2]), 60)
   expect plan.setback == :stopped_early
