@@ -1,21 +1,7 @@
 # Notes
 
 ## Open questions about the spec
-- **How far does "the search" go?** Trying every layout can take too long, so each search has a
-  limit on its steps. A search that reaches it counts as failed, and dummies may follow. The output
-  then says that the search stopped early, and never that no layout exists. There's no limit
-  on memory, which grows with the steps: one load on 600 holes takes 2.8 GB at `--effort 100`.
-- **Must it find a layout with dummies whenever there is one?** Given enough steps it does, and with
-  the fewest dummies, unless the hole count has two odd prime factors, as 15, 21, 30 and 60 do.
-  There it doesn't try every mass for a dummy, so it may use extra ones or refuse at any `--effort`.
-  `15 11.192 11.337 10.912 11.071 11.538 11.13 10.688 10.736 --full-tube 11.745` is refused, though
-  seven dummies balance it. To close this would take a solver for the dummies' masses.
-- **May figures share a hole?** We say yes: the tube in that hole weighs the sum of their masses. So
-  tubes of 8, 5, 3 and 3 g balance on six holes, as a 5 g pair laid over a 3 g triangle.
-- **What may a dummy weigh?** It has to be a tube that someone can fill. So it's no lighter than the
-  lightest sample and no heavier than the heaviest, unless the user gives the tube's own limits.
-- **How large is the input?** The spec gives no sizes. We take 2 to 1,000 holes, and masses from
-  0.001 to 1,000,000 g in whole milligrams, so that all arithmetic is exact.
+There are none.
 
 ## Rules that must always hold
 1. Each of my samples is in exactly one hole, and no hole has two tubes.
@@ -31,6 +17,17 @@
    when no dummy could fit.
 
 ## Other rules that a user would notice
+- Each search has a limit on its steps. One that reaches it counts as failed, and dummies may
+  follow. The output then says that the search stopped early, or suggests a higher `--effort`, and
+  never takes it as proof that no layout exists. Memory has no cap, and grows with the steps.
+- Given enough steps, it finds a layout with dummies whenever there is one, and with the fewest,
+  unless the hole count has two odd prime factors. There it doesn't solve for the dummies' masses,
+  and README.md has to give that limit.
+- Figures may share a hole, and the tube in it weighs the sum of their masses. So tubes of 8, 5, 3
+  and 3 g balance on six holes, as a 5 g pair laid over a 3 g triangle.
+- A dummy is no lighter than the lightest sample and no heavier than the heaviest, unless I give the
+  tube's own limits.
+- A rotor has 2 to 1,000 holes, and a mass is from 0.001 to 1,000,000 g.
 - Masses are taken as exact. There's no tolerance, and one that's finer than a milligram is refused,
   not rounded.
 - The same arguments always give the same layout, since the limit is on steps and not on time.

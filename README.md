@@ -114,4 +114,8 @@ is only tested.
   slow/highest_effort.sh, which the gate doesn't run, takes real searches to their limit at 100.
 
 The dummies are the fewest that the search found. There may be a layout with fewer, or one where it
-found none, if it ran out of steps, or if the hole count has two odd prime factors, as 15 and 30 do.
+found none, if it ran out of steps, or if the hole count has two odd prime factors, as 15, 21, 30
+and 60 do. On those rotors it doesn't try every mass for a dummy, whatever the `--effort`.
+This load is refused, though seven dummies balance it:
+
+    ./rotor 15 11.192 11.337 10.912 11.071 11.538 11.13 10.688 10.736 --full-tube 11.745
