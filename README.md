@@ -67,8 +67,8 @@ is only tested.
 
 **Proved**
 - Nothing is planned until the order of the arguments has been checked, and the check finds a sample
-  that's cut off just when an option comes between `HOLES` and a sample. Handing it the arguments,
-  telling options from samples, and refusing with the right sample's name are only tested.
+  that's cut off just when an option comes between `HOLES` and a sample. Telling options from
+  samples, and refusing with the right sample's name, are only tested.
 - The rotor has the holes that you gave, and just those that you listed are blocked. A dummy's
   limits are the ones that you gave, or else your lightest and heaviest sample. Reading the masses
   and the samples is only tested.

@@ -17,29 +17,31 @@ fn report_error(exit_code: u8, message: Str) -> u8 {
 fn main() -> u8 {
   // It plans the job that the arguments give, with 20 million steps for each unit of --effort.
   claim before planner.plan(planned_job, steps) {
-    any cli.read<Options>(_, _, _, _, _) returned asked {
+    any cli.parse<Options>(_, _) returned asked {
       steps == asked.effort * 20_000_000 and Options.job(asked) returned planned_job
     }
   }
 
-  // It plans nothing until the order of the arguments has passed its check.
+  // It plans nothing until the arguments that it parsed have passed the check of their order.
   claim before planner.plan(_, _) { options.check_order returned _ }
+  claim before options.check_order(checked) { cli.parse<Options>(_, checked) returned _ }
 
   // It only prints a layout that the planner made.
   claim before report.plan_text(printed, _) { planner.plan returned printed }
   claim before Console.print(_) { report.plan_text returned _ }
 
   // Its advice goes by the options that were given.
-  claim before report.plan_text(_, told) { cli.read<Options>(_, _, _, _, _) returned told }
-  claim before report.refusal_text(_, _, told) { cli.read<Options>(_, _, _, _, _) returned told }
+  claim before report.plan_text(_, told) { cli.parse<Options>(_, _) returned told }
+  claim before report.refusal_text(_, _, told) { cli.parse<Options>(_, _) returned told }
 
   // Once it has a job, it exits with 0 if there's a plan, and with 1 if there isn't.
   claim if planner.plan returned _ { result == 0 }
   claim if planner.plan failed _ { result == 1 }
 
-  given = cli.read<Options>("rotor") catch e { return cli.report(e) }
-  arguments = Env.args()
-  options.check_order(arguments.map(word => word[..])) catch e { return report_error(2, e.message) }
+  settings = Env.args()
+  arguments = settings.map(setting => setting[..])
+  given = cli.parse<Options>("rotor", arguments) catch e { return cli.report(e) }
+  options.check_order(arguments) catch e { return report_error(2, e.message) }
   job = given.job() catch e { return report_error(2, e.message) }
   plan = planner.plan(job, given.effort * steps_per_effort) catch refusal {
     return report_error(1, report.refusal_text(job, refusal, given))
