@@ -7,14 +7,20 @@ There are none.
 1. Each of my samples is in exactly one hole, and no hole has two tubes.
 2. Nothing goes in a hole that I said is blocked.
 3. If it says "balanced", the remainder is exactly zero, so the weights cancel.
-4. I'm only asked for dummies after the search without them has failed.
+4. I'm only asked for dummies after the search without them has failed, both as weighed and with
+   the top-ups that I allowed.
 5. Every dummy is one that I can fill.
-6. If it says that my samples can't balance by themselves, no layout of them does.
+6. If it says that my samples can't balance by themselves, no layout of them as weighed does.
 7. The figures that it lists are regular, are called what they are, and add up to the tubes in the
    table. The diagram shows those same tubes.
 8. Nothing that I type after an option that follows HOLES is ever taken for a sample.
 9. It never advises an effort above 100, a dummy limit that I've already given, or any dummy limit
    when no dummy could fit.
+10. No sample gets buffer unless I gave `--top-up`, nor more than I allowed. Its mass in the table
+    is what I weighed plus the buffer shown, and never more than the heaviest sample.
+11. Giving `--top-up` never costs me a layout or adds a dummy.
+12. If it says that the load balances with some `--top-up`, the same command with that amount gives
+    a layout.
 
 ## Other rules that a user would notice
 - Each search has a limit on its steps. One that reaches it counts as failed, and dummies may
@@ -35,13 +41,26 @@ There are none.
 - On a rotor with three or more prime factors, such as 30, a listed figure may have a negative mass.
   No tube does.
 - Below `--effort 100`, "found no balanced layout, even with dummies" suggests a higher effort if a
-  search stopped early. Otherwise it ends "Try fewer samples, or even out their masses." If a usable
+  search stopped early. Otherwise it says "Try fewer samples, or even out their masses." If a usable
   hole is left for a dummy, that sentence goes on to name the limits that I left out, as in ", or
   give --empty-tube and --full-tube."
 - At 100, a layout or a refusal still says if the search without dummies stopped at its limit. If
   only the one with dummies did, a refusal says so just before its advice.
 - If that refusal neither suggests a higher effort nor says that a search stopped, then no layout
-  exists within the dummy limits, unless the hole count has two odd prime factors.
+  exists within the dummy limits and the `--top-up` that I gave, unless the hole count has two odd
+  prime factors.
+- With top-ups, of two figures of the same shape, the lighter has the lower first hole. Samples that
+  end up equal take their holes in the order given, before any dummy.
+- A layout with top-ups says why the samples alone wouldn't do, and then the total of the buffer,
+  which leaves out the dummies' water. If it has no dummies and the search as weighed stopped early,
+  the reason is "The search without top-ups stopped at its limit.", with the usual advice on effort.
+- If the search with top-ups alone stops early, and dummies or a refusal follow, that's reported as
+  "The search without dummies stopped at its limit." The one with top-ups and dummies counts as a
+  search with dummies, so its early stop shows in a refusal, and not in a layout.
+- Where a search as weighed stopped early, the one with top-ups may find a layout that saves a dummy
+  and needs no buffer. It's printed like any layout without top-ups.
+- "It balances with --top-up 0.200." comes last in a refusal. The amount is at least 0.001, and more
+  than I gave. If the search for it stops early, nothing says so.
 - Samples are S1, S2 and so on in the order given, and dummies D1, D2 and so on clockwise. Names
   needn't differ.
 - An option between HOLES and a sample exits with 2, and the message quotes the first sample that's
