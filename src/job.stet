@@ -23,4 +23,6 @@ pub fn Job.holes(self) -> Size { @is_blocked.size }
 
 pub fn Job.usable_holes(self) -> Size { @is_blocked.count(is_blocked => not is_blocked) }
 
+pub fn Job.no_buffers(self) -> List<Int> { List.filled(@samples.size, 0) }
+
 pub fn Job.can_fill_dummy(self, mass: Int) -> Bool { @lightest_dummy <= mass <= @heaviest_dummy }

@@ -7,7 +7,8 @@ pub type Slot = empty | sample(index: Size) | dummy(mass: Int)
 pub type Layout {
   pub readonly job: Job,
   pub readonly slots: List<Slot>,
-  pub readonly masses: List<Int>,  // What each hole holds, which is 0 if it's empty.
+  pub readonly masses: List<Int>,   // What each hole holds, which is 0 if it's empty.
+  pub readonly buffers: List<Int>,  // What's added to each sample, which is often 0.
 }
   // Each hole has one slot, and so at most one tube.
   claim @slots.size == @job.is_blocked.size
@@ -22,30 +23,47 @@ pub type Layout {
   claim every slot in @slots {
     if slot is :dummy(mass) { @job.lightest_dummy <= mass <= @job.heaviest_dummy }
   }
+  // Buffer is never taken out, and never makes a sample heavier than the heaviest.
+  claim @buffers.size == @job.samples.size
+  claim every index, buffer in @buffers { can_add(@job, index, buffer) }
   // The masses are those of the tubes, and this rotor's cyclotomic polynomial divides them exactly.
   claim @masses.size == @slots.size
-  claim every hole, slot in @slots { weighs(@job, slot, @masses[hole]) }
+  claim every hole, slot in @slots { weighs(@job, @buffers, slot, @masses[hole]) }
   claim leaves(@masses, cyclotomic(@job.is_blocked.size), [])
 
-pub type Flaw = missing_sample | blocked_hole | unfillable_dummy | unbalanced
+pub type Flaw = impossible_top_up | missing_sample | blocked_hole | unfillable_dummy | unbalanced
 
 spec fn holes_with(slots: [Slot], sample: Int) -> Int {
   slots.count(slot => slot is :sample(index) and index == sample)
 }
 
-spec fn weighs(job: Job, slot: Slot, mass: Int) -> Bool {
+spec fn can_add(job: Job, index: Int, buffer: Int) -> Bool {
+  0 <= index < job.samples.size
+    and buffer >= 0
+    and any other in job.samples { job.samples[index].mass + buffer <= other.mass }
+}
+
+// A sample's mass once it has its buffer.
+spec fn final_mass(job: Job, buffers: [Int], index: Int) -> Int {
+  if 0 <= index < min(job.samples.size, buffers.size) {
+    job.samples[index].mass + buffers[index]
+  } else {
+    0
+  }
+}
+
+spec fn weighs(job: Job, buffers: [Int], slot: Slot, mass: Int) -> Bool {
   match slot {
     :empty => mass == 0
-    :sample(index) => index < job.samples.size and job.samples[index].mass == mass
+    :sample(index) => index < job.samples.size and final_mass(job, buffers, index) == mass
     :dummy(own) => own == mass and mass != 0
   }
 }
 
 // Whether more samples have some mass than there are holes with that mass.
-spec fn lacks_a_sample(job: Job, masses: [Int]) -> Bool {
-  any sample in job.samples {
-    masses.count(mass => mass == sample.mass)
-      < job.samples.count(other => other.mass == sample.mass)
+spec fn lacks_a_sample(samples: [Mass], masses: [Int]) -> Bool {
+  any sample in samples {
+    masses.count(mass => mass == sample) < samples.count(other => other == sample)
   }
 }
 
@@ -57,14 +75,17 @@ pub fn remainder(masses: [Int]) -> List<Int> {
   polynomial.divide(masses, cyclotomic(masses.size)).remainder
 }
 
-// Turns a mass for each hole into a layout, or fails with the reason that it can't be loaded.
-pub fn verify(job: Job, masses: [Int]) -> Layout {
-  require masses.size == job.holes()
-  claim if succeeds { result.job == job and result.masses == masses }
+// Turns a mass for each hole and some buffer for each sample into a layout, or fails with the
+// reason that it can't be loaded.
+pub fn verify(job: Job, masses: [Int], buffers: [Int]) -> Layout {
+  require masses.size == job.holes() and buffers.size == job.samples.size
+  claim if succeeds {
+    result.job == job and result.masses == masses and result.buffers == buffers
+  }
 
   // The masses that were divided are those of the tubes in the layout.
   claim if succeeds {
-    every hole, slot in result.slots { weighs(job, slot, masses[hole]) }
+    every hole, slot in result.slots { weighs(job, buffers, slot, masses[hole]) }
   }
 
   claim if succeeds {
@@ -72,7 +93,14 @@ pub fn verify(job: Job, masses: [Int]) -> Layout {
   }
 
   // It only refuses masses that do have the flaw.
-  claim if fails Flaw.missing_sample { lacks_a_sample(job, masses) }
+  claim if fails Flaw.impossible_top_up {
+    any index, buffer in buffers { not can_add(job, index, buffer) }
+  }
+
+  claim if fails Flaw.missing_sample {
+    any final_masses(_, _) returned samples { lacks_a_sample(samples, masses) }
+  }
+
   claim if fails Flaw.blocked_hole {
     any hole, mass in masses { mass != 0 and job.is_blocked[hole] }
   }
@@ -87,43 +115,68 @@ pub fn verify(job: Job, masses: [Int]) -> Layout {
     any term in remainder(masses) { term != 0 }
   }
 
-  slots = seat(job, masses)
+  slots = seat(final_masses(job, buffers), masses)
   for hole, slot in slots {
     if job.is_blocked[hole] and slot is not :empty { fail Flaw.blocked_hole }
     if slot is :dummy(mass) and not job.can_fill_dummy(mass) { fail Flaw.unfillable_dummy }
   }
 
   if remainder(masses).any(term => term != 0) { fail Flaw.unbalanced }
-  Layout { job, slots, masses }
+  Layout { job, slots, masses, buffers }
+}
+
+fn final_masses(job: Job, buffers: [Int]) -> List<Mass> {
+  require buffers.size == job.samples.size
+  claim fails == any index, buffer in buffers { not can_add(job, index, buffer) }
+  claim if succeeds {
+    result.size == buffers.size
+      and every index, mass in result { mass == final_mass(job, buffers, index) }
+  }
+
+  for index, buffer in buffers {
+    weighed = job.samples[index].mass
+    if buffer < 0 or job.samples.all(other => other.mass - weighed < buffer) {
+      fail Flaw.impossible_top_up
+    }
+  }
+
+  List.filled_by(buffers.size, index => Mass(job.samples[index].mass + buffers[index]))
 }
 
 // Gives each sample the first hole that's left with its mass. The loaded holes left over are
 // dummies.
-fn seat(job: Job, masses: [Int]) -> List<Slot> {
+fn seat(samples: [Mass], masses: [Int]) -> List<Slot> {
   claim if succeeds { result.size == masses.size }
   claim if succeeds {
-    every hole, slot in result { weighs(job, slot, masses[hole]) }
+    every hole, slot in result {
+      match slot {
+        :empty => masses[hole] == 0
+        :sample(index) => index < samples.size and samples[index] == masses[hole]
+        :dummy(own) => own == masses[hole] and own != 0
+      }
+    }
   }
 
   claim if succeeds {
-    every index in 0..job.samples.size { holes_with(result, index) == 1 }
+    every index in 0..samples.size { holes_with(result, index) == 1 }
   }
 
-  claim if fails { fails Flaw.missing_sample and lacks_a_sample(job, masses) }
+  claim if fails {
+    fails Flaw.missing_sample and lacks_a_sample(samples, masses)
+  }
 
   var slots = masses.map(mass => if mass == 0 { Slot.empty } else { Slot.dummy(mass) })
-  for index, sample in job.samples {
-    invariant every other in 0..job.samples.size {
+  for index, sample in samples {
+    invariant every other in 0..samples.size {
       holes_with(slots, other) == if other < index { 1 } else { 0 }
     }
 
     invariant every mass: Mass {
       slots.count(slot => slot is :dummy(own) and own == mass)
-        == masses.count(own => own == mass)
-          - job.samples[..index].count(other => other.mass == mass)
+        == masses.count(own => own == mass) - samples[..index].count(other => other == mass)
     }
 
-    hole = slots.find(:dummy(sample.mass)) else fail Flaw.missing_sample
+    hole = slots.find(:dummy(sample)) else fail Flaw.missing_sample
     slots[hole] = :sample(index)
   }
 

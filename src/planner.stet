@@ -84,7 +84,7 @@ pub fn plan(job: Job, steps: Size) -> Plan {
 fn verified(job: Job, figures: [Figure]) -> Layout {
   claim result.job == job and add_up_to(figures, result.masses)
 
-  verify(job, combine(job.holes(), figures)) catch flaw {
+  verify(job, combine(job.holes(), figures), job.no_buffers()) catch flaw {
     panic("a search proposed a layout with this flaw: {flaw}")
   }
 }

@@ -7,7 +7,7 @@ const enough_steps = 10_000_000
 // Returns none if the search finds no layout. One that it finds has to pass the check.
 fn dummies_used(job: Job, max_dummies: Size = 1000) -> Int? {
   best = try search(job, max_dummies, enough_steps).best
-  verified = layout.verify(job, figures.combine(job.holes(), best))
+  verified = layout.verify(job, figures.combine(job.holes(), best), job.no_buffers())
   verified.dummy_count()
 }
 

@@ -11,7 +11,7 @@ fn search_all(job: Job, max_dummies: Size) -> Outcome {
 // Returns none if the search finds no layout. One that it finds has to pass the check.
 fn dummies_used(job: Job, max_dummies: Size = 1000) -> Int? {
   best = try search_all(job, max_dummies).best
-  verified = layout.verify(job, figures.combine(job.holes(), best))
+  verified = layout.verify(job, figures.combine(job.holes(), best), job.no_buffers())
   verified.dummy_count()
 }
 
