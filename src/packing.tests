@@ -1,4 +1,5 @@
 import random
+import ./helpers { can_fit }
 import ./primes
 
 fn packed(holes: Size, counts: [Int], blocked: [Int] = []) -> List<List<Int>>? {
@@ -32,20 +33,6 @@ test "fills a large rotor" {
 test "stops when its steps run out" {
   var budget = Budget(3)
   expect pack([false; 4], [Demand { sides: 2, count: 1 }], edit budget) fails _
-}
-
-// Tries every way to place a figure for each of these numbers of sides.
-fn can_fit(is_taken: [Bool], all_sides: [Int], lowest_start: Int = 0) -> Bool {
-  sides = all_sides.first() else return true
-  step = is_taken.size / sides
-  for start in lowest_start..step {
-    if List.filled_by(sides, corner => is_taken[start + corner * step]).has(true) { continue }
-    taken = List.filled_by(is_taken.size, hole => is_taken[hole] or hole % step == start)
-    next_start = if all_sides.get(1) == sides { start + 1 } else { 0 }
-    if can_fit(taken, all_sides[1..], next_start) { return true }
-  }
-
-  false
 }
 
 test "finds room just when trying everything does" {
