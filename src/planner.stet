@@ -1,20 +1,21 @@
 // Runs the searches in order, and has their answer verified.
 import ./budget { Budget }
 import ./figures { Figure, add_up_to, combine }
-import ./job { Job }
+import ./job { Job, Mass }
 import ./layout { Layout, verify }
 import ./primes
 import ./search { Outcome }
 import ./separate
 import ./stacked
+import ./top_up { Proposal }
 
-// How the search without dummies failed: it ruled out every layout, or it ran out of steps.
+// How the searches without dummies failed: they ruled out every layout, or one ran out of steps.
 pub type Setback = ruled_out | stopped_early
 
 pub type Plan {
   pub readonly layout: Layout,
   pub readonly figures: List<Figure>,
-  pub readonly setback: Setback?,  // This is none if the search without dummies succeeded.
+  pub readonly setback: Setback?,  // This is none if the samples were placed as weighed at once.
 }
   // The figures are the tubes, hole by hole. Each figure cancels out by its symmetry, so this shows
   // that the tubes balance without relying on any polynomial.
@@ -28,19 +29,29 @@ spec fn has_found_nothing() -> Bool {
     and (every stacked.search returned found { found.best is none })
 }
 
-// `steps` is the limit for each search.
-pub fn plan(job: Job, steps: Size) -> Plan {
+// `steps` is the limit for each search, and `max_top_up` the most buffer that a sample may get.
+pub fn plan(job: Job, steps: Size, max_top_up: Mass? = none) -> Plan {
   claim if succeeds { result.layout.job == job }
+  claim if succeeds {
+    every buffer in result.layout.buffers { buffer <= (max_top_up else 0) }
+  }
+
   claim before search_with_dummies(padded_job, limit) {
     search_without_dummies(padded_job, limit) returned Outcome { best: none, .. }
   }
 
   claim if succeeds and result.layout.dummy_count() > 0 {
     search_without_dummies(job, steps) returned Outcome { best: none, .. }
+      and search_with_top_ups(job, max_top_up, 0, steps) returned top_up.Outcome { best: none, .. }
+  }
+
+  claim before search_with_top_ups(_, _, _, _) {
+    search_without_dummies(job, steps) returned Outcome { best: none, .. }
   }
 
   claim if succeeds and result.setback is none {
-    every slot in result.layout.slots { slot is not :dummy(_) }
+    (every slot in result.layout.slots { slot is not :dummy(_) })
+      and (every buffer in result.layout.buffers { buffer == 0 })
   }
 
   // The samples are only ruled out by a search that ran to its end, and it's only said to have
@@ -52,16 +63,35 @@ pub fn plan(job: Job, steps: Size) -> Plan {
   claim if (succeeds and result.setback == :stopped_early)
       or fails Refusal.no_layout(:stopped_early, _) {
     search_without_dummies(job, steps) returned Outcome { best: none, is_finished: false }
+      or search_with_top_ups(job, max_top_up, 0, steps) returned top_up.Outcome {
+        is_finished: false,
+        ..,
+      }
   }
 
-  // It only refuses after the search with dummies has failed too, and says whether that finished.
+  // If dummies or a refusal follow an early stop of the search with top-ups alone, it says so.
+  claim if (succeeds and result.setback == :ruled_out and result.layout.dummy_count() > 0)
+      or fails Refusal.no_layout(:ruled_out, _) {
+    search_with_top_ups(job, max_top_up, 0, steps) returned top_up.Outcome {
+      best: none,
+      is_finished: true,
+    }
+  }
+
+  // It only refuses after the searches with dummies have failed too, and says whether they
+  // finished.
   claim if fails Refusal.no_layout(_, is_finished) {
-    search_with_dummies(job, steps) returned Outcome { best: none, is_finished }
+    padded = search_with_dummies(job, steps)
+    mixed = search_with_top_ups(job, max_top_up, job.holes() - 1, steps)
+    padded.best is none
+      and mixed.best is none
+      and is_finished == (padded.is_finished and mixed.is_finished)
   }
 
   // Every search gets this job, and all of the steps.
   claim before separate.search(given, _, limit) { given == job and limit == steps }
   claim before stacked.search(given, _, _, limit) { given == job and limit == steps }
+  claim before top_up.search(given, _, _, limit) { given == job and limit == steps }
   claim before Budget.new(limit) { limit == steps }
 
   claim (fails Refusal.too_many_samples) == (job.samples.size > job.is_blocked.count_of(false))
@@ -75,18 +105,75 @@ pub fn plan(job: Job, steps: Size) -> Plan {
     return Plan { layout, figures: best, setback: none }
   }
 
-  setback: Setback = if alone.is_finished { :ruled_out } else { :stopped_early }
+  // If the search as weighed stopped early, the one with dummies may yet find a layout that needs
+  // neither dummies nor buffer. So only a finished one lets top-ups win at once.
+  topped = search_with_top_ups(job, max_top_up, 0, steps)
+  if alone.is_finished and topped.best is some(best) {
+    layout = verified_top_ups(job, best, max_top_up, 0)
+    return Plan { layout, figures: best.figures, setback: :ruled_out }
+  }
+
   padded = search_with_dummies(job, steps)
-  best = padded.best else fail Refusal.no_layout(setback, padded.is_finished)
+  to_beat = dummies_to_beat(job, padded)
+  var is_finished = padded.is_finished
+  if to_beat > 0 {
+    max_dummies = if topped.best is none { to_beat - 1 } else { 0 }
+    mixed = if topped.best is none {
+      search_with_top_ups(job, max_top_up, max_dummies, steps)
+    } else {
+      topped
+    }
+
+    if mixed.best is some(best) {
+      layout = verified_top_ups(job, best, max_top_up, max_dummies)
+      setback = setback_of(alone.is_finished and (topped.is_finished or layout.dummy_count() == 0))
+      return Plan { layout, figures: best.figures, setback }
+    }
+
+    is_finished = is_finished and mixed.is_finished
+  }
+
+  setback = setback_of(alone.is_finished and topped.is_finished)
+  best = padded.best else fail Refusal.no_layout(setback, is_finished)
   Plan { layout: verified(job, best), figures: best, setback }
 }
 
-fn verified(job: Job, figures: [Figure]) -> Layout {
-  claim result.job == job and add_up_to(figures, result.masses)
+fn setback_of(is_finished: Bool) -> Setback {
+  if is_finished { :ruled_out } else { :stopped_early }
+}
 
-  verify(job, combine(job.holes(), figures), job.no_buffers()) catch flaw {
+fn verified_top_ups(job: Job, proposal: Proposal, max_top_up: Mass?, max_dummies: Size) -> Layout {
+  layout = verified_with(job, proposal.figures, proposal.buffers)
+  most = max_top_up else panic("there are only top-ups if they're allowed")
+  if layout.dummy_count() > max_dummies or layout.buffers.any(buffer => buffer > most) {
+    panic("the search with top-ups went past its limits")
+  }
+
+  layout
+}
+
+fn verified(job: Job, figures: [Figure]) -> Layout { verified_with(job, figures, job.no_buffers()) }
+
+fn verified_with(job: Job, figures: [Figure], buffers: [Int]) -> Layout {
+  claim result.job == job and add_up_to(figures, result.masses) and result.buffers == buffers
+
+  verify(job, combine(job.holes(), figures), buffers) catch flaw {
     panic("a search proposed a layout with this flaw: {flaw}")
   }
+}
+
+fn dummies_to_beat(job: Job, outcome: Outcome) -> Size {
+  if outcome.best is some(best) { verified(job, best).dummy_count() } else { job.holes() }
+}
+
+fn search_with_top_ups(
+  job: Job,
+  max_top_up: Mass?,
+  max_dummies: Size,
+  steps: Size,
+) -> top_up.Outcome {
+  most = max_top_up else return top_up.Outcome { best: none, is_finished: true }
+  top_up.search(job, most, max_dummies, steps)
 }
 
 // Separate figures go first, since they're the easiest to check by eye.
@@ -130,12 +217,7 @@ fn search_with_dummies(job: Job, steps: Size) -> Outcome {
 
   var outcome = separate.search(job, job.holes(), steps)
   for sides in stackable_sides(job) {
-    to_beat = if outcome.best is some(best) {
-      verified(job, best).dummy_count()
-    } else {
-      job.holes()
-    }
-
+    to_beat = dummies_to_beat(job, outcome)
     if to_beat == 0 { break }
     next = stacked.search(job, sides, to_beat - 1, steps)
     outcome = Outcome {

@@ -1,6 +1,6 @@
 import random
 import ./figures { corners }
-import ./helpers { all_holes_but, can_balance, job_of, pulls_cancel }
+import ./helpers { all_holes_but, best_topped_up, can_balance, job_of, pulls_cancel }
 import ./job { max_holes }
 
 const enough_steps = 10_000_000
@@ -290,4 +290,68 @@ test "a balanced load that has lost some tubes needs no more dummies than it los
   }
 
   expect stopped <= 20  // That is 1% of them, with a twentieth of the steps that a user gets.
+}
+
+fn cost_of(planned: Plan) -> (Int, Int) {
+  (planned.layout.dummy_count(), planned.layout.buffers.sum())
+}
+
+test "tries the samples as weighed, then top-ups alone, and then dummies" {
+  expect cost_of(plan(job_of(6, [8, 5, 3, 3]), enough_steps, 5)) == (0, 0)
+  expect cost_of(plan(job_of(4, [10, 14]), enough_steps, 4)) == (0, 4)
+  expect cost_of(plan(job_of(4, [10, 14]), enough_steps, 3)) == (2, 0)
+  expect cost_of(plan(job_of(4, [10, 14, 20]), enough_steps, 4)) == (1, 4)
+}
+
+fn random_small_job(holes: Int, edit rng: random.Rng) -> Job {
+  masses = List.filled_by(1 + rng.below(min(holes, 6)), _ => 1 + rng.below(12))
+  job_of(holes, masses, List.filled_by(rng.below(holes / 3 + 1), _ => rng.below(holes)))
+}
+
+test "gives the same plan with top-ups unless they save a dummy, and then the best that there is" {
+  set_time_limit(120s)
+  holes = each(2..=14)
+  var rng = random.new(holes)
+  for _ in 0..200 {
+    job = random_small_job(holes, edit rng)
+    max_top_up = 1 + rng.below(8)
+    without: Plan? = plan(job, enough_steps) catch _ { none }
+    allowed: Plan? = plan(job, enough_steps, max_top_up) catch _ { none }
+    to_beat = without.map(planned => cost_of(planned).0) else holes
+    if best_topped_up(job, max_top_up) is some(best) and best.0 < to_beat {
+      expect allowed.map(cost_of) == best and allowed?.setback == :ruled_out
+    } else {
+      expect allowed == without
+    }
+  }
+}
+
+test "top-ups never cost a layout or add a dummy, wherever the searches are cut short" {
+  var rng = random.new(5)
+  for holes in [6, 10, 12, 30] {
+    for _ in 0..300 {
+      job = random_small_job(holes, edit rng)
+      steps = rng.below(3000)
+      without = plan(job, steps) catch _ { continue }
+      allowed = plan(job, steps, 1 + rng.below(8))
+      expect cost_of(allowed).0 < cost_of(without).0
+        or (allowed.layout == without.layout and allowed.figures == without.figures)
+    }
+  }
+}
+
+test "keeps a layout as weighed that only the search with dummies found" {
+  job = job_of(10, [11, 7, 5, 10, 8, 9, 9, 3, 12, 6])
+  steps = 1453
+  expect search_without_dummies(job, steps).best is none
+  expect top_up.search(job, 9, 0, steps).best is not none
+  expect plan(job, steps, 9) == plan(job, steps)
+}
+
+test "never takes an early stop of a search with top-ups as proof" {
+  expect plan(job_of(4, [10, 14]), 40).setback == :ruled_out
+  expect plan(job_of(4, [10, 14]), 40, 4).setback == :stopped_early
+  expect plan(job_of(4, [10, 14, 20]), 40) fails :no_layout(:ruled_out, true)
+  expect plan(job_of(4, [10, 14, 20]), 40, 4) fails :no_layout(:ruled_out, false)
+  expect plan(job_of(4, [10, 14, 20, 21]), 40, 4) fails :no_layout(:stopped_early, false)
 }
