@@ -15,15 +15,18 @@ fn report_error(exit_code: u8, message: Str) -> u8 {
 }
 
 fn main() -> u8 {
-  // It plans the job that the arguments give, with 20 million steps for each unit of --effort.
-  claim before planner.plan(planned_job, steps) {
+  // It plans the job and the top-up that the arguments give, with 20 million steps for each unit of
+  // --effort.
+  claim before planner.plan(planned_job, steps, allowed) {
     any cli.parse<Options>(_, _) returned asked {
-      steps == asked.effort * 20_000_000 and Options.job(asked) returned planned_job
+      steps == asked.effort * 20_000_000
+        and Options.job(asked) returned planned_job
+        and Options.max_top_up(asked) returned allowed
     }
   }
 
   // It plans nothing until the arguments that it parsed have passed the check of their order.
-  claim before planner.plan(_, _) { options.check_order returned _ }
+  claim before planner.plan(_, _, _) { options.check_order returned _ }
   claim before options.check_order(checked) { cli.parse<Options>(_, checked) returned _ }
 
   // It only prints a layout that the planner made.
@@ -43,7 +46,8 @@ fn main() -> u8 {
   given = cli.parse<Options>("rotor", arguments) catch e { return cli.report(e) }
   options.check_order(arguments) catch e { return report_error(2, e.message) }
   job = given.job() catch e { return report_error(2, e.message) }
-  plan = planner.plan(job, given.effort * steps_per_effort) catch refusal {
+  max_top_up = given.max_top_up() catch e { return report_error(2, e.message) }
+  plan = planner.plan(job, given.effort * steps_per_effort, max_top_up) catch refusal {
     return report_error(1, report.refusal_text(job, refusal, given))
   }
 

@@ -154,6 +154,7 @@ test "refuses a sample that an option cuts off from HOLES" with scenarios {
     expect run_command("12 5 5 -b 3 -- 7") == cut_off_error("7")
     expect run_command("12 -b 3 liver=5 5") == cut_off_error("liver=5")
     expect run_command("12 5 5 --empty-tube 1 5") == cut_off_error("5")
+    expect run_command("6 50 51 --top-up 1 52") == cut_off_error("52")
   })
 }
 
@@ -161,6 +162,7 @@ table OptionKind | long_name: Str | value: Str {
   blocked        | "--blocked"    | "3"
   empty_tube     | "--empty-tube" | "1"
   full_tube      | "--full-tube"  | "9"
+  top_up         | "--top-up"     | "0.5"
   effort         | "--effort"     | "2"
 }
 
@@ -259,6 +261,7 @@ test "--help works wherever it is" with scenarios {
   with_tool(() => {
     help = run_command("--help")
     expect help.exit_code == 0 and help.stdout.starts_with("usage: rotor")
+    expect help.stdout.contains("--top-up GRAMS")
     for arguments in ["12 --help 5", "12 5 -b 3 7 -h"] { expect run_command(arguments) == help }
   })
 }
@@ -315,5 +318,213 @@ test "all that it prints agrees with the arguments" (
     } else {
       expect run is CommandResult { exit_code: 1, stdout: "", .. } and not is_possible
     }
+  })
+}
+
+test "tops up the lighter sample of each pair, by as much as is allowed" with scenarios {
+  expected = """
+    Balanced: 6 samples and no dummies in a rotor of 6 holes.
+    The samples can't balance by themselves.
+    Top up 3 samples with 0.500 g of buffer in all.
+
+             1:S1
+
+    6:S4              2:S5
+
+
+               +
+
+
+    5:S6              3:S3
+
+             4:S2
+
+    S is a sample, D a dummy and ## a blocked hole. The rest stay empty.
+
+    Hole  Tube      Mass  Contents
+       1  S1    50.200 g  sample
+       2  S5    50.600 g  sample
+       3  S3    51.100 g  sample
+       4  S2    50.200 g  liver: add 0.200 g of buffer
+       5  S6    50.600 g  sample: add 0.100 g of buffer
+       6  S4    51.100 g  sample: add 0.200 g of buffer
+
+    Figures:
+      pair of 50.200 g in holes 1, 4
+      pair of 50.600 g in holes 2, 5
+      pair of 51.100 g in holes 3, 6
+
+    Check: the polynomial of the masses leaves remainder 0 when it's divided by
+      Phi_6(x) = x^2 - x + 1
+    """
+  with_tool(() => {
+    expect run_command("6 50.2 liver=50 51.1 50.9 50.6 50.5 --top-up 0.2")
+      == CommandResult { stdout: "{expected}\n" }
+  })
+}
+
+test "tops up triangles if that takes less buffer than pairs" with scenarios {
+  expected = """
+    Balanced: 6 samples and no dummies in a rotor of 6 holes.
+    The samples can't balance by themselves.
+    Top up 4 samples with 0.800 g of buffer in all.
+
+             1:S2
+
+    6:S6              2:S1
+
+
+               +
+
+
+    5:S5              3:S3
+
+             4:S4
+
+    S is a sample, D a dummy and ## a blocked hole. The rest stay empty.
+
+    Hole  Tube      Mass  Contents
+       1  S2    50.300 g  sample: add 0.300 g of buffer
+       2  S1    58.250 g  sample: add 0.050 g of buffer
+       3  S3    50.300 g  sample
+       4  S4    58.250 g  sample
+       5  S5    50.300 g  sample: add 0.200 g of buffer
+       6  S6    58.250 g  sample: add 0.250 g of buffer
+
+    Figures:
+      triangle of 50.300 g in holes 1, 3, 5
+      triangle of 58.250 g in holes 2, 4, 6
+
+    Check: the polynomial of the masses leaves remainder 0 when it's divided by
+      Phi_6(x) = x^2 - x + 1
+    """
+  with_tool(() => {
+    expect run_command("--top-up 10 6 58.2 50 50.3 58.25 50.1 58")
+      == CommandResult { stdout: "{expected}\n" }
+  })
+}
+
+test "a dummy may go with top-ups" with scenarios {
+  expected = """
+    Balanced: 3 samples and 1 dummy in a rotor of 8 holes.
+    The samples can't balance by themselves.
+    Top up 1 sample with 0.300 g of buffer in all.
+
+            1:S2
+     8:S3          2:##
+
+
+
+    7         +       3:##
+
+
+
+       6           4:S1
+            5:D1
+
+    S is a sample, D a dummy and ## a blocked hole. The rest stay empty.
+
+    Hole  Tube      Mass  Contents
+       1  S2    50.000 g  sample
+       4  S1    52.000 g  sample
+       5  D1    50.000 g  dummy: add 38.000 g of water to an empty tube
+       8  S3    52.000 g  sample: add 0.300 g of buffer
+
+    Figures:
+      pair of 50.000 g in holes 1, 5
+      pair of 52.000 g in holes 4, 8
+
+    Check: the polynomial of the masses leaves remainder 0 when it's divided by
+      Phi_8(x) = x^4 + 1
+    """
+  with_tool(() => {
+    expect run_command("8 52 50 51.7 -b 2,3 --empty-tube 12 --top-up 2")
+      == CommandResult { stdout: "{expected}\n" }
+  })
+}
+
+test "samples that balance as weighed get no buffer" with scenarios {
+  expected = """
+    Balanced: 4 samples and no dummies in a rotor of 6 holes.
+
+             1:S1
+
+      6                 2
+
+
+               +
+
+
+    5:S4              3:S3
+
+             4:S2
+
+    S is a sample, D a dummy and ## a blocked hole. The rest stay empty.
+
+    Hole  Tube     Mass  Contents
+       1  S1    8.000 g  sample
+       3  S3    3.000 g  sample
+       4  S2    5.000 g  sample
+       5  S4    3.000 g  sample
+
+    Figures:
+      pair of 5.000 g in holes 1, 4
+      triangle of 3.000 g in holes 1, 3, 5
+    Where figures share a hole, its one tube weighs their sum.
+
+    Check: the polynomial of the masses leaves remainder 0 when it's divided by
+      Phi_6(x) = x^2 - x + 1
+    """
+  with_tool(() => {
+    expect run_command("6 8 5 3 3 --top-up 5") == CommandResult { stdout: "{expected}\n" }
+  })
+}
+
+test "falls back on dummies if a milligram too little is allowed" with scenarios {
+  expected = """
+    Balanced: 2 samples and 2 dummies in a rotor of 4 holes.
+    The samples can't balance by themselves.
+
+              1:S1
+
+
+
+
+    4:D2        +       2:S2
+
+
+
+
+              3:D1
+
+    S is a sample, D a dummy and ## a blocked hole. The rest stay empty.
+
+    Hole  Tube      Mass  Contents
+       1  S1    50.000 g  sample
+       2  S2    50.400 g  sample
+       3  D1    50.000 g  dummy: add water until the tube weighs this
+       4  D2    50.400 g  dummy: add water until the tube weighs this
+
+    Figures:
+      pair of 50.000 g in holes 1, 3
+      pair of 50.400 g in holes 2, 4
+
+    Check: the polynomial of the masses leaves remainder 0 when it's divided by
+      Phi_4(x) = x^2 + 1
+    """
+  with_tool(() => {
+    expect run_command("4 50 50.4 --top-up 0.399") == CommandResult { stdout: "{expected}\n" }
+  })
+}
+
+test "--top-up is checked like any other mass" with scenarios {
+  with_tool(() => {
+    for text in ["0", "-1", "0.0005", "1000000.001", "1g"] {
+      refused = run_command("2 5 6 --top-up={text}")
+      expect refused.exit_code == 2 and refused == run_command("2 5 6 --full-tube={text}")
+    }
+
+    expect run_command("2 0.001 1000000 --top-up 1000000").stdout
+      .contains("Top up 1 sample with 999999.999 g of buffer in all.\n")
   })
 }

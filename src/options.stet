@@ -15,6 +15,7 @@ pub data Options {
   blocked: List<Text> = [],  // holes that can't be used, counted from 1, as in 3,7
   empty_tube: Text? = none,  // an empty tube's mass, which is the least that a dummy can weigh
   full_tube: Text? = none,  // a tube's mass when full of water, the most that a dummy can weigh
+  top_up: Text? = none,  // the most buffer that may be added to any one sample to balance the load
   effort: Effort = 1,  // search N times as long before giving up
 }
 
@@ -24,12 +25,20 @@ pub Options is cli.Cli {
   blocked as "-b --blocked LIST",
   empty_tube as "--empty-tube GRAMS",
   full_tube as "--full-tube GRAMS",
+  top_up as "--top-up GRAMS",
   effort as "--effort N"
 }
 
 // Options doesn't say what order things were typed in, so the command line is read again as a list
 // of these. Each option needs a case here too.
-type Word = operand(Text) | blocked(Text) | empty_tube(Text) | full_tube(Text) | effort(Text)
+type Word =
+  | operand(Text)
+  | blocked(Text)
+  | empty_tube(Text)
+  | full_tube(Text)
+  | top_up(Text)
+  | effort(Text)
+
 data CommandLine { words: List<Word> }
 
 Word is cli.Cli { operand as "OPERAND", blocked as "-b --blocked" }
@@ -76,6 +85,14 @@ fn first_cut_off(words: [Word]) -> Text? {
 data Batch { sample: Sample, count: Int }
 
 pub fn Options.can_raise_effort(self) -> Bool { @effort < max_effort }
+
+pub fn Options.max_top_up(self) -> Mass? {
+  claim if succeeds {
+    if @top_up is some(text) { result == parse_mass(text) } else { result is none }
+  }
+
+  parse_mass(try @top_up)
+}
 
 pub fn Options.job(self) -> Job {
   claim if succeeds {

@@ -74,11 +74,23 @@ fn summary(plan: Plan, given: Options) -> Text {
   count = plan.layout.dummy_count()
   dummies = if count == 0 { "no dummies" } else { count.with_noun("dummy", "dummies") }
   var text = "Balanced: {samples} and {dummies} in a rotor of {plan.layout.slots.size} holes.\n"
-  if count > 0 and plan.setback is some(setback) {
-    text.add("{setback_text(setback)}\n")
+  buffers = plan.layout.buffers.filter(buffer => buffer > 0)
+  if (count > 0 or buffers.size > 0) and plan.setback is some(setback) {
+    if count == 0 and setback is :stopped_early {
+      text.add("The search without top-ups stopped at its limit.\n")
+    } else {
+      text.add("{setback_text(setback)}\n")
+    }
+
     if setback is :stopped_early and given.can_raise_effort() {
       text.add("A higher --effort may find a layout that needs none.\n")
     }
+  }
+
+  if buffers.size > 0 {
+    text.add(
+      "Top up {buffers.size.with_noun("sample")} with {grams(buffers.sum())} of buffer in all.\n"
+    )
   }
 
   text
@@ -118,7 +130,12 @@ fn tube_table(layout: Layout, is_empty_tube_known: Bool) -> Text {
       :empty => continue
       :sample(index) => {
         sample = layout.job.samples[index]
-        (Int(sample.mass), if sample.name.is_empty() { "sample" } else { sample.name })
+        name = if sample.name.is_empty() { "sample" } else { sample.name }
+        buffer = layout.buffers[index]
+        (
+          sample.mass + buffer,
+          if buffer == 0 { name } else { "{name}: add {grams(buffer)} of buffer" },
+        )
       }
       :dummy(own) if is_empty_tube_known => {
         (own, "dummy: add {grams(own - layout.job.lightest_dummy)} of water to an empty tube")

@@ -87,3 +87,20 @@ test "gives no reason for dummies if the search that may use them needed none" {
   expect plan_text(plan, no_options())
     .starts_with("Balanced: 6 samples and no dummies in a rotor of 6 holes.\n\n")
 }
+
+test "a layout with top-ups says which search stopped early, and then the total" {
+  masses = [1000, 1013, 1107, 1451, 1877, 1999]
+  highest = Options { ..no_options(), effort: 100 }
+  more = "A higher --effort may find a layout that needs none.\n"
+  for (max_top_up, dummies, search, total) in [
+    (344, "no dummies", "top-ups", "3 samples with 0.479 g"),
+    (122, "1 dummy", "dummies", "3 samples with 0.323 g"),
+  ] {
+    plan = planner.plan(job_of(30, masses), 1000, max_top_up)
+    start = "Balanced: 6 samples and {dummies} in a rotor of 30 holes.\n"
+      + "The search without {search} stopped at its limit.\n"
+    end = "Top up {total} of buffer in all.\n\n"
+    expect plan_text(plan, no_options()).starts_with("{start}{more}{end}")
+    expect plan_text(plan, highest).starts_with("{start}{end}")
+  }
+}
