@@ -1,6 +1,8 @@
 // These tests run the real main on a simulated machine.
+import random
 import server/scenarios { CommandResult, run_command }
-import ./helpers { all_holes_but, can_balance, job_of }
+import ./helpers { all_holes_but, best_topped_up, can_balance, job_of }
+import ./job { Job }
 import ./printout { Request }
 
 fn with_tool(scene: fn()) { scenarios.run(main, autostart: false, scene) }
@@ -526,5 +528,40 @@ test "--top-up is checked like any other mass" with scenarios {
 
     expect run_command("2 0.001 1000000 --top-up 1000000").stdout
       .contains("Top up 1 sample with 999999.999 g of buffer in all.\n")
+  })
+}
+
+fn Request.job(self) -> Job { job_of(@holes, @masses, @blocked.map(hole => hole - 1)) }
+
+// Few masses, so that samples often end up equal.
+fn random_request(holes: Int, edit rng: random.Rng) -> Request {
+  Request {
+    holes,
+    masses: List.filled_by(1 + rng.below(min(holes, 7)), _ => 5000 + 100 * rng.below(6)),
+    blocked: List.filled_by(rng.below(holes / 2), _ => 1 + rng.below(holes)),
+    empty_tube: if rng.below(2) == 0 { 700 } else { none },
+  }
+}
+
+test "with --top-up, it prints the same unless that saves a dummy, and then the best layout"
+    with scenarios {
+  set_time_limit(120s)
+  holes = each(4, 6, 8, 9, 10, 12, 15)
+  var rng = random.new(holes)
+  with_tool(() => {
+    for _ in 0..60 {
+      plain = random_request(holes, edit rng)
+      most = 100 * (1 + rng.below(4))
+      request = Request { ..plain, top_up: most }
+      before = run_command(plain.arguments())
+      run = run_command(request.arguments())
+      to_beat = if before.exit_code == 0 { plain.cost_of(before.stdout).0 } else { holes }
+      if best_topped_up(plain.job(), most) is some(best) and best.0 < to_beat {
+        request.expect_answered_by(run.stdout)
+        expect run.exit_code == 0 and request.cost_of(run.stdout) == best
+      } else {
+        expect run.exit_code == before.exit_code and run.stdout == before.stdout
+      }
+    }
   })
 }

@@ -9,6 +9,7 @@ pub data Request {
   blocked: List<Int> = [],
   empty_tube: Int? = none,
   full_tube: Int? = none,
+  top_up: Int? = none,
 }
 
 data Row { hole: Int, label: Text, mass: Int, contents: Text }
@@ -21,6 +22,7 @@ pub fn Request.arguments(self) -> Text {
   for pair in @blocked.chunks(2) { arguments.add(" -b " + pair.map(hole => "{hole}").join(",")) }
   if @empty_tube is some(mass) { arguments.add(" --empty-tube {grams(mass)}") }
   if @full_tube is some(mass) { arguments.add(" --full-tube {grams(mass)}") }
+  if @top_up is some(mass) { arguments.add(" --top-up {grams(mass)}") }
   arguments
 }
 
@@ -42,15 +44,40 @@ pub fn Request.expect_answered_by(self, output: Str) {
   dummies = if count == 0 { "no dummies" } else { count.with_noun("dummy", "dummies") }
   expect output.starts_with("Balanced: {samples} and {dummies} in a rotor of {@holes} holes.\n")
   gives_reason = output.contains("can't balance") or output.contains("stopped at its limit")
-  expect gives_reason == (count > 0)
+  buffers = @buffers(rows).filter(buffer => buffer > 0)
+  expect gives_reason == (count > 0 or buffers.size > 0)
+  expect output.contains("Top up") == (buffers.size > 0)
+  if buffers.size > 0 {
+    total = "{buffers.size.with_noun("sample")} with {grams(buffers.sum())} g"
+    expect output.contains(".\nTop up {total} of buffer in all.\n\n")
+    expect_topped_up_figures(rows, read_figures(output))
+  }
+
   expect section(output, "Check:").join("").trim().replace("  ", " ")
     == "Phi_{@holes}(x) = {polynomial.text(polynomial.cyclotomic(@holes))}"
 }
 
+// The number of dummies in a printed layout, and its buffer in all.
+pub fn Request.cost_of(self, output: Str) -> (Int, Int) {
+  rows = read_table(output)
+  (rows.size - @masses.size, @buffers(rows).sum())
+}
+
+// How much more than it was weighed at each sample is in the table.
+fn Request.buffers(self, rows: [Row]) -> List<Int> {
+  List.filled_by(@masses.size, index => {
+    row = rows.first_where(row => row.label == "S{index + 1}") else panic("a sample is missing")
+    row.mass - @masses[index]
+  })
+}
+
 fn Request.expect_tubes(self, rows: [Row]) {
-  for index, mass in @masses {
+  for index, buffer in @buffers(rows) {
+    mass = @masses[index] + buffer
+    expect 0 <= buffer <= (@top_up else 0) and @masses.any(weighed => weighed >= mass)
+    added = if buffer == 0 { "" } else { ": add {grams(buffer)} g of buffer" }
     expect rows.filter(row => row.label == "S{index + 1}").map(row => (row.mass, row.contents))
-      == [(mass, "n{index + 1}")]
+      == [(mass, "n{index + 1}{added}")]
   }
 
   lightest = @empty_tube else @masses.min() else panic("there is a sample")
@@ -94,6 +121,22 @@ fn expect_figures(masses: [Int], output: Str) {
   used = figures.flat_map(figure => figure.holes)
   expect output.contains("share a hole") == used.any(hole => used.count(h => h == hole) > 1)
   expect output.contains("negative mass") == figures.any(figure => figure.mass < 0)
+}
+
+fn expect_topped_up_figures(rows: [Row], figures: [ListedFigure]) {
+  expect figures.sum(figure => figure.holes.size) == rows.size
+  for figure in figures {
+    // Its mass is that of its heaviest sample, so that one gets nothing.
+    expect rows.any(row => figure.holes.has(row.hole) and not row.contents.contains("add"))
+    expect figures.all(other => {
+      other.name != figure.name or other.mass <= figure.mass or other.holes[0] > figure.holes[0]
+    })
+  }
+
+  for equal in Set.of(rows.map(row => row.mass)) {
+    labels = rows.filter(row => row.mass == equal).map(row => row.label)
+    expect labels.map(label => (label.starts_with("D"), number(label[1..]))).is_sorted()
+  }
 }
 
 fn read_table(output: Str) -> List<Row> {
