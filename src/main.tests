@@ -95,10 +95,12 @@ fn ruled_out_error(advice: Str) -> CommandResult {
 test "doesn't advise a dummy limit that was given, or any if there's no hole for a dummy"
     with scenarios {
   with_tool(() => {
-    expect run_command("4 50 51 52 --empty-tube 12 --full-tube 60")
-      == ruled_out_error("Try fewer samples, or even out their masses.")
-    expect run_command("6 50 51 53 57 65 81")
-      == ruled_out_error("Try fewer samples, or even out their masses.")
+    expect run_command("4 50 51 52 --empty-tube 12 --full-tube 60") == ruled_out_error(
+      "Try fewer samples, or even out their masses. It balances with --top-up 1.000."
+    )
+    expect run_command("6 50 51 53 57 65 81") == ruled_out_error(
+      "Try fewer samples, or even out their masses. It balances with --top-up 16.000."
+    )
     expect run_command("5 50 51 --full-tube 60 -b 1")
       == ruled_out_error("Try fewer samples, or even out their masses, or give --empty-tube.")
     expect run_command("5 50 51 --empty-tube 12 -b 1")
@@ -561,6 +563,44 @@ test "with --top-up, it prints the same unless that saves a dummy, and then the 
         expect run.exit_code == 0 and request.cost_of(run.stdout) == best
       } else {
         expect run.exit_code == before.exit_code and run.stdout == before.stdout
+      }
+    }
+  })
+}
+
+test "a refusal ends with the least top-up that would do, with dummies or without" with scenarios {
+  advice = "Try fewer samples, or even out their masses"
+  with_tool(() => {
+    expect run_command("6 50.2 liver=50 51.1 50.9 50.6 50.5 --top-up 0.199")
+      == ruled_out_error("{advice}. It balances with --top-up 0.200.")
+    expect run_command("4 50 51.5 52") == ruled_out_error(
+      "{advice}, or give --empty-tube and --full-tube. It balances with --top-up 0.500."
+    )
+
+    expect run_command("2 0.001 1000000")
+      == ruled_out_error("{advice}. It balances with --top-up 999999.999.")
+    expect run_command("2 5 5.001") == ruled_out_error("{advice}. It balances with --top-up 0.001.")
+    expect run_command("3 5 6 -b 1 --top-up 0.5") == ruled_out_error("{advice}.")
+  })
+}
+
+test "the top-up that a refusal names gives a layout, and trying everything finds none with less"
+    with scenarios {
+  set_time_limit(120s)
+  holes = each(4, 5, 6, 8, 9, 10, 12, 15)
+  var rng = random.new(holes)
+  with_tool(() => {
+    for _ in 0..60 {
+      given: Int? = if rng.below(2) == 0 { 1 + rng.below(200) } else { none }
+      request = Request { ..random_request(holes, edit rng), top_up: given }
+      run = run_command(request.arguments())
+      if run.exit_code == 0 { continue }
+      if run.stderr.cut_text(" It balances with --top-up ").1 is some(rest) {
+        amount = rest.trim_suffix(".\n").replace(".", "").to_int() else panic("not a mass: {rest}")
+        expect amount > (given else 0) and best_topped_up(request.job(), amount - 1) is none
+        expect_answered(Request { ..request, top_up: amount })
+      } else {
+        expect best_topped_up(request.job(), 1_000_000) is none
       }
     }
   })

@@ -21,7 +21,10 @@ pub type Plan {
   // that the tubes balance without relying on any polynomial.
   claim add_up_to(@figures, @layout.masses)
 
-pub type Refusal = too_many_samples | no_layout(setback: Setback, is_finished: Bool)
+// `enough_top_up` is the least top-up that was found to give a layout.
+pub type Refusal =
+  | too_many_samples
+  | no_layout(setback: Setback, is_finished: Bool, enough_top_up: Mass?)
 
 // Whether every search so far has come back without a layout.
 spec fn has_found_nothing() -> Bool {
@@ -56,12 +59,13 @@ pub fn plan(job: Job, steps: Size, max_top_up: Mass? = none) -> Plan {
 
   // The samples are only ruled out by a search that ran to its end, and it's only said to have
   // stopped early if it did.
-  claim if (succeeds and result.setback == :ruled_out) or fails Refusal.no_layout(:ruled_out, _) {
+  claim if (succeeds and result.setback == :ruled_out)
+      or fails Refusal.no_layout(:ruled_out, _, _) {
     search_without_dummies(job, steps) returned Outcome { best: none, is_finished: true }
   }
 
   claim if (succeeds and result.setback == :stopped_early)
-      or fails Refusal.no_layout(:stopped_early, _) {
+      or fails Refusal.no_layout(:stopped_early, _, _) {
     search_without_dummies(job, steps) returned Outcome { best: none, is_finished: false }
       or search_with_top_ups(job, max_top_up, 0, steps) returned top_up.Outcome {
         is_finished: false,
@@ -71,7 +75,7 @@ pub fn plan(job: Job, steps: Size, max_top_up: Mass? = none) -> Plan {
 
   // If dummies or a refusal follow an early stop of the search with top-ups alone, it says so.
   claim if (succeeds and result.setback == :ruled_out and result.layout.dummy_count() > 0)
-      or fails Refusal.no_layout(:ruled_out, _) {
+      or fails Refusal.no_layout(:ruled_out, _, _) {
     search_with_top_ups(job, max_top_up, 0, steps) returned top_up.Outcome {
       best: none,
       is_finished: true,
@@ -80,13 +84,15 @@ pub fn plan(job: Job, steps: Size, max_top_up: Mass? = none) -> Plan {
 
   // It only refuses after the searches with dummies have failed too, and says whether they
   // finished.
-  claim if fails Refusal.no_layout(_, is_finished) {
+  claim if fails Refusal.no_layout(_, is_finished, _) {
     padded = search_with_dummies(job, steps)
     mixed = search_with_top_ups(job, max_top_up, job.holes() - 1, steps)
     padded.best is none
       and mixed.best is none
       and is_finished == (padded.is_finished and mixed.is_finished)
   }
+
+  claim if fails Refusal.no_layout(_, _, enough) { enough == least_top_up(job, max_top_up, steps) }
 
   // Every search gets this job, and all of the steps.
   claim before separate.search(given, _, limit) { given == job and limit == steps }
@@ -134,7 +140,8 @@ pub fn plan(job: Job, steps: Size, max_top_up: Mass? = none) -> Plan {
   }
 
   setback = setback_of(alone.is_finished and topped.is_finished)
-  best = padded.best else fail Refusal.no_layout(setback, is_finished)
+  best = padded.best
+    else fail Refusal.no_layout(setback, is_finished, least_top_up(job, max_top_up, steps))
   Plan { layout: verified(job, best), figures: best, setback }
 }
 
@@ -174,6 +181,32 @@ fn search_with_top_ups(
 ) -> top_up.Outcome {
   most = max_top_up else return top_up.Outcome { best: none, is_finished: true }
   top_up.search(job, most, max_dummies, steps)
+}
+
+// Bisects for the least top-up above a refused one that gives a layout. Each try is the very search
+// that `plan` would make before it refused that amount, so the answer works even if a try stops
+// early.
+fn least_top_up(job: Job, refused: Mass?, steps: Size) -> Mass? {
+  claim if result is some(amount) {
+    amount > (refused else 0)
+      and top_up.search(job, amount, job.holes() - 1, steps).best is not none
+  }
+
+  masses = job.samples.map(sample => sample.mass)
+  spread = (try masses.max()) - (try masses.min())
+  var too_little: Int = refused else 0, enough = Mass(max(spread, 1))
+  if enough <= too_little or top_up.search(job, enough, job.holes() - 1, steps).best is none {
+    return none
+  }
+
+  while enough - too_little > 1 {
+    middle = Mass((too_little + enough) / 2)
+    outcome = top_up.search(job, middle, job.holes() - 1, steps)
+    if not outcome.is_finished { break }
+    if outcome.best is none { too_little = middle } else { enough = middle }
+  }
+
+  enough
 }
 
 // Separate figures go first, since they're the easiest to check by eye.

@@ -36,13 +36,13 @@ test "finds a layout that needs dummies on both of two figures" {
 
 test "refuses what can't be loaded" {
   expect plan(job_of(4, [7; 4], blocked: [0]), enough_steps) fails :too_many_samples
-  expect plan(job_of(7, [7], blocked: [3]), enough_steps) fails :no_layout(:ruled_out, true)
+  expect plan(job_of(7, [7], blocked: [3]), enough_steps) fails :no_layout(:ruled_out, true, none)
 }
 
 test "a search that's cut short never rules a layout out" {
   for steps in 0..200 {
     setback = plan(job_of(6, [8, 5, 3, 3]), steps).setback catch refusal {
-      expect refusal == :no_layout(:stopped_early, false)
+      expect refusal == :no_layout(:stopped_early, false, none)
       continue
     }
 
@@ -351,7 +351,26 @@ test "keeps a layout as weighed that only the search with dummies found" {
 test "never takes an early stop of a search with top-ups as proof" {
   expect plan(job_of(4, [10, 14]), 40).setback == :ruled_out
   expect plan(job_of(4, [10, 14]), 40, 4).setback == :stopped_early
-  expect plan(job_of(4, [10, 14, 20]), 40) fails :no_layout(:ruled_out, true)
-  expect plan(job_of(4, [10, 14, 20]), 40, 4) fails :no_layout(:ruled_out, false)
-  expect plan(job_of(4, [10, 14, 20, 21]), 40, 4) fails :no_layout(:stopped_early, false)
+  expect plan(job_of(4, [10, 14, 20]), 40) fails :no_layout(:ruled_out, true, none)
+  expect plan(job_of(4, [10, 14, 20]), 40, 4) fails :no_layout(:ruled_out, false, none)
+  expect plan(job_of(4, [10, 14, 20, 21]), 40, 4) fails :no_layout(:stopped_early, false, none)
+}
+
+test "a top-up that it names gives a layout, wherever the searches are cut short" {
+  var rng = random.new(6), named = 0
+  for holes in [4, 6, 10, 12, 30] {
+    for _ in 0..300 {
+      job = random_small_job(holes, edit rng)
+      steps = rng.below(1500)
+      given = Mass.of(rng.below(3))
+      _ = plan(job, steps, given) catch refusal {
+        :no_layout(_, _, some(amount)) = refusal else continue
+        expect amount > (given else 0)
+        expect plan(job, steps, amount) succeeds
+        named += 1
+      }
+    }
+  }
+
+  expect named >= 100
 }

@@ -28,7 +28,7 @@ pub fn refusal_text(job: Job, refusal: Refusal, given: Options) -> Text {
       usable = job.usable_holes().with_noun("usable hole")
       "the rotor has {usable}, which is too few for {job.samples.size.with_noun("sample")}"
     }
-    :no_layout(setback, is_finished) => {
+    :no_layout(setback, is_finished, enough_top_up) => {
       advice = if is_finished and setback is :ruled_out {
         load_advice(job, given)
       } else if given.can_raise_effort() {
@@ -39,7 +39,9 @@ pub fn refusal_text(job: Job, refusal: Refusal, given: Options) -> Text {
         load_advice(job, given)
       }
 
-      "found no balanced layout, even with dummies. {setback_text(setback)} {advice}"
+      text = "found no balanced layout, even with dummies. {setback_text(setback)} {advice}"
+      amount = enough_top_up else return text
+      "{text} It balances with --top-up {Grams.units(amount).text()}."
     }
   }
 }

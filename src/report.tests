@@ -8,17 +8,17 @@ test "a search that stopped early is never reported as a proof" {
   // There are enough steps to pair these with dummies, but not to try every way of stacking them.
   job = job_of(30, [1000, 1013, 1107, 1451, 1877, 1999])
   stopped = plan_text(planner.plan(job, 1000), no_options())
-  for text in [stopped, refusal_text(job, :no_layout(:stopped_early, true), no_options())] {
+  for text in [stopped, refusal_text(job, :no_layout(:stopped_early, true, none), no_options())] {
     expect text.contains("stopped at its limit") and text.contains("--effort")
     expect not text.contains("can't balance")
   }
 
-  expect refusal_text(job, :no_layout(:ruled_out, false), no_options()).contains("--effort")
+  expect refusal_text(job, :no_layout(:ruled_out, false, none), no_options()).contains("--effort")
 }
 
 test "a refusal says whether the samples were ruled out, and whether more effort could help" {
   job = job_of(7, [7], blocked: [3])
-  expect refusal_text(job, :no_layout(:ruled_out, true), no_options())
+  expect refusal_text(job, :no_layout(:ruled_out, true, none), no_options())
     == "found no balanced layout, even with dummies. The samples can't balance by themselves. "
       + "Try fewer samples, or even out their masses, or give --empty-tube and --full-tube."
 }
@@ -37,10 +37,10 @@ test "it advises a higher effort just when a search stopped early, and it would 
     for (text, has_stopped) in [
       (plan_text(stopped, given), true),
       (plan_text(finished, given), false),
-      (refusal_text(job, :no_layout(:stopped_early, false), given), true),
-      (refusal_text(job, :no_layout(:stopped_early, true), given), true),
-      (refusal_text(job, :no_layout(:ruled_out, false), given), true),
-      (refusal_text(job, :no_layout(:ruled_out, true), given), false),
+      (refusal_text(job, :no_layout(:stopped_early, false, none), given), true),
+      (refusal_text(job, :no_layout(:stopped_early, true, none), given), true),
+      (refusal_text(job, :no_layout(:ruled_out, false, none), given), true),
+      (refusal_text(job, :no_layout(:ruled_out, true, none), given), false),
       (refusal_text(job, :too_many_samples, given), false),
     ] {
       expect text.contains("--effort") == (has_stopped and can_go_higher)
@@ -59,16 +59,16 @@ test "a refusal at the highest effort says which search stopped, and below it as
 
   highest = Options { ..no_options(), effort: 100, full_tube: "9" }
   advice = "Try fewer samples, or even out their masses, or give --empty-tube."
-  expect refusal_text(job, :no_layout(:ruled_out, true), highest) == "{ruled_out} {advice}"
-  expect refusal_text(job, :no_layout(:ruled_out, false), highest)
+  expect refusal_text(job, :no_layout(:ruled_out, true, none), highest) == "{ruled_out} {advice}"
+  expect refusal_text(job, :no_layout(:ruled_out, false, none), highest)
     == "{ruled_out} The search with dummies stopped at its limit. {advice}"
-  expect refusal_text(job, :no_layout(:stopped_early, each(false, true)), highest)
+  expect refusal_text(job, :no_layout(:stopped_early, each(false, true), none), highest)
     == "{stopped} {advice}"
 
   lower = Options { ..highest, effort: 99 }
   more = "A higher --effort may find one, or try fewer samples, or even out their masses."
-  expect refusal_text(job, :no_layout(:ruled_out, false), lower) == "{ruled_out} {more}"
-  expect refusal_text(job, :no_layout(:stopped_early, each(false, true)), lower)
+  expect refusal_text(job, :no_layout(:ruled_out, false, none), lower) == "{ruled_out} {more}"
+  expect refusal_text(job, :no_layout(:stopped_early, each(false, true), none), lower)
     == "{stopped} {more}"
 }
 
