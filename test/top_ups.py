@@ -1,0 +1,115 @@
+#!/usr/bin/env python3
+"""Runs the built program with --top-up on nearly full rotors. On up to 48 holes, its answers are
+compared with a model that tabulates every split of the sorted samples, and every mix of figures
+that fits. Smaller loads are compared with trying everything in src/top_up.tests."""
+import cmath
+import itertools
+import math
+import os
+import random
+import re
+import subprocess
+
+
+def run(holes, masses, blocked, top_up):
+    """Returns the layout's dummies and buffer, or else the refusal. Holes are counted from 0."""
+    command = [os.environ["PROGRAM"], str(holes)] + [f"{mass / 1000:.3f}" for mass in masses]
+    command += [f"--blocked={hole + 1}" for hole in blocked]
+    command += [f"--top-up={top_up / 1000:.3f}"] if top_up else []
+    done = subprocess.run(command, capture_output=True, text=True, timeout=120)
+    if done.returncode != 0:
+        assert done.returncode == 1, (command, done.stderr)
+        return done.stderr
+
+    rows = re.findall(r"^ *(\d+)  ([SD])(\d+) +(\d+)\.(\d{3}) g", done.stdout, re.MULTILINE)
+    tubes = {int(row[0]) - 1: int(row[3] + row[4]) for row in rows}
+    assert len(tubes) == len(rows) and not set(tubes) & set(blocked), command
+    pull = sum(mass * cmath.exp(2j * cmath.pi * hole / holes) for hole, mass in tubes.items())
+    assert abs(pull) < 1e-13 * sum(tubes.values()), command
+    buffers = [int(r[3] + r[4]) - masses[int(r[2]) - 1] for r in rows if r[1] == "S"]
+    assert len(buffers) == len(masses) and all(0 <= b <= top_up for b in buffers), command
+    return len(rows) - len(masses), sum(buffers)
+
+
+def named_top_up(refusal):
+    found = re.search(r" It balances with --top-up (\d+)\.(\d{3})\.\n$", refusal)
+    return found and int(found[1] + found[2])
+
+
+def primes_of(holes):
+    return [p for p in range(2, holes + 1) if holes % p == 0 and all(p % d for d in range(2, p))]
+
+
+def mixes_that_fit(holes, blocked):
+    """How many figures of each prime fit together. No figure joins two of these rings."""
+    primes = primes_of(holes)
+    rings = holes // math.prod(primes)
+    mixes = {(0,) * len(primes)}
+    for ring in range(rings):
+        smallest, *larger = [
+            [sum(1 << hole for hole in range(start, holes, holes // sides))
+             for start in range(ring, holes // sides, rings)]
+            for sides in primes
+        ]
+        loads = [(sum(1 << hole for hole in blocked), ())]
+        for figures in larger:
+            loads = [(taken, counts + (0,)) for taken, counts in loads]
+            for figure in figures:
+                loads += [(t | figure, c[:-1] + (c[-1] + 1,)) for t, c in loads if not t & figure]
+        here = {(count,) + counts for taken, counts in loads
+                for count in range(sum(not taken & figure for figure in smallest) + 1)}
+        mixes = {tuple(map(sum, zip(mix, more))) for mix in mixes for more in here}
+    return mixes
+
+
+def best_layout(holes, masses, mixes, top_up):
+    primes, masses = primes_of(holes), sorted(masses)
+    buffers = [{(0,) * len(primes): 0}] + [{} for _ in masses]
+    for first, (level, sides) in itertools.product(range(len(masses)), enumerate(primes)):
+        for end in range(first + 1, min(first + sides, len(masses)) + 1):
+            added = [masses[end - 1] - mass for mass in masses[first:end]]
+            for mix, buffer in buffers[first].items() if max(added) <= top_up else ():
+                more = mix[:level] + (mix[level] + 1,) + mix[level + 1:]
+                if more in mixes:
+                    buffers[end][more] = min(buffers[end].get(more, math.inf), buffer + sum(added))
+    return min(((sum(map(math.prod, zip(mix, primes))) - len(masses), buffer)
+                for mix, buffer in buffers[-1].items()), default=None)
+
+
+rng = random.Random(1)
+
+
+def clustered(count, sizes):
+    """Masses that are cheapest in figures of these sizes, whether or not those fit."""
+    masses = []
+    while len(masses) < count:
+        base = rng.randint(10_000, 90_000)
+        masses += [base + rng.randint(0, 60) for _ in range(rng.choice(sizes))]
+    return rng.sample(masses[:count], count)
+
+
+def check_against_model(holes):
+    blocked = rng.sample(range(holes), rng.choice([0, 1, 2, holes // 6]))
+    masses = clustered(holes - len(blocked) - rng.randint(0, 4), primes_of(holes))
+    mixes = mixes_that_fit(holes, blocked)
+    top_up = rng.choice([60, 2000, 80_000])
+    case = (holes, masses, blocked, top_up)
+    best, answer = best_layout(holes, masses, mixes, top_up), run(*case)
+    if isinstance(answer, tuple):
+        # A layout as weighed may share holes, and so beat the model.
+        assert answer == best or (answer[1] == 0 and (best is None or answer < best)), case
+    elif least := named_top_up(answer):
+        assert best is None and best_layout(holes, masses, mixes, least - 1) is None, case
+        assert run(holes, masses, blocked, least) == best_layout(holes, masses, mixes, least), case
+    else:
+        assert best_layout(holes, masses, mixes, math.inf) is None, case
+
+
+for holes in [24, 30, 32, 36, 40, 42, 45, 48, 48]:
+    for _ in range(3):
+        check_against_model(holes)
+
+heaviest = rng.sample(range(1, 1_000_000_001), 1000)
+assert run(1000, heaviest, [], 1_000_000_000)[0] == 0
+assert run(997, heaviest[:997], [], named_top_up(run(997, heaviest[:997], [], 0)))[0] == 0
+assert run(840, heaviest[:840], [], named_top_up(run(840, heaviest[:840], [], 0)))[0] == 0
