@@ -145,6 +145,19 @@ pub fn plan(job: Job, steps: Size, max_top_up: Mass? = none) -> Plan {
   Plan { layout: verified(job, best), figures: best, setback }
 }
 
+pub proof fn top_ups_never_cost_a_layout_or_add_a_dummy(job: Job, steps: Size, max_top_up: Mass) {
+  claim if plan(job, steps, max_top_up) fails _ { not (plan(job, steps, none) returns _) }
+  claim if plan(job, steps, none) returns without and plan(job, steps, max_top_up) returns allowed {
+    allowed.layout.dummy_count() <= without.layout.dummy_count()
+  }
+}
+
+pub proof fn a_named_top_up_gives_a_layout(job: Job, steps: Size, given: Mass?) {
+  claim if plan(job, steps, given) fails Refusal.no_layout(_, _, some(amount)) {
+    not (plan(job, steps, amount) fails _)
+  }
+}
+
 fn setback_of(is_finished: Bool) -> Setback {
   if is_finished { :ruled_out } else { :stopped_early }
 }
@@ -179,6 +192,8 @@ fn search_with_top_ups(
   max_dummies: Size,
   steps: Size,
 ) -> top_up.Outcome {
+  claim if max_top_up is some(allowed) { result == top_up.search(job, allowed, max_dummies, steps) }
+
   most = max_top_up else return top_up.Outcome { best: none, is_finished: true }
   top_up.search(job, most, max_dummies, steps)
 }
