@@ -172,7 +172,11 @@ fn verified_top_ups(job: Job, proposal: Proposal, max_top_up: Mass?, max_dummies
   layout
 }
 
-fn verified(job: Job, figures: [Figure]) -> Layout { verified_with(job, figures, job.no_buffers()) }
+fn verified(job: Job, figures: [Figure]) -> Layout {
+  claim result.job == job and add_up_to(figures, result.masses)
+
+  verified_with(job, figures, job.no_buffers())
+}
 
 fn verified_with(job: Job, figures: [Figure], buffers: [Int]) -> Layout {
   claim result.job == job and add_up_to(figures, result.masses) and result.buffers == buffers
