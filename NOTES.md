@@ -37,7 +37,7 @@ There are none.
 - Masses are taken as exact. There's no tolerance, and one that's finer than a milligram is refused,
   not rounded.
 - The same arguments always give the same layout, since the limit is on steps and not on time.
-- Separate figures are preferred to ones that share holes, unless sharing saves a dummy.
+- Separate figures are preferred to ones that share holes, unless sharing saves a dummy or buffer.
 - On a rotor with three or more prime factors, such as 30, a listed figure may have a negative mass.
   No tube does.
 - Below `--effort 100`, "found no balanced layout, even with dummies" suggests a higher effort if a

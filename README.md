@@ -3,7 +3,7 @@
 A command that places sample tubes around a centrifuge rotor so that their weights cancel exactly.
 It combines pairs, triangles and other regular figures, and verifies the layout by dividing the
 polynomial of its masses by the ring's cyclotomic polynomial. If it finds no layout of the samples
-alone, it adds water-filled dummy tubes.
+alone, it tops them up with buffer if you allow that, and then adds water-filled dummy tubes.
 
 Build it with `stet build -o rotor`. Then give it the number of holes, and each filled tube's mass:
 
@@ -51,6 +51,7 @@ Build it with `stet build -o rotor`. Then give it the number of holes, and each 
 | `-b`, `--blocked 3,7` | Holes that can't be used. |
 | `--empty-tube GRAMS` | The least that a dummy may weigh, by default the lightest sample. With it, you're told how much water to add. |
 | `--full-tube GRAMS` | The most that a dummy may weigh, by default the heaviest sample. |
+| `--top-up GRAMS` | The most buffer that any one sample may get. Without it, none gets any. |
 | `--effort N` | Search up to N times as long, from 1 to 100. A hard load on a large rotor can take 4 seconds and 50 MB for each unit, so minutes and gigabytes at 100. |
 
 Keep `HOLES` and the samples together. Options go before them, after them, or both, and a sample that
@@ -61,6 +62,34 @@ with samples of 12, 5 and 5 g.
 It exits with 0 for a balanced layout, 1 if it found none, and 2 for a mistake in the arguments.
 If its output can't be written, it exits with 101, or with 141 for a closed pipe.
 
+## Topping up
+Weighed tubes seldom match. With `--top-up`, it can put them in separate figures, which share no
+hole, and bring every tube in a figure up to that figure's heaviest sample. The table has the final
+masses, and so do the figures and the check.
+
+    $ ./rotor 4 50 liver=50.2 51 50.9 --top-up 0.2
+    Balanced: 4 samples and no dummies in a rotor of 4 holes.
+    The samples can't balance by themselves.
+    Top up 2 samples with 0.300 g of buffer in all.
+    ...
+    Hole  Tube      Mass  Contents
+       1  S1    50.200 g  sample: add 0.200 g of buffer
+       2  S3    51.000 g  sample
+       3  S2    50.200 g  liver
+       4  S4    51.000 g  sample: add 0.100 g of buffer
+
+It tries the samples as weighed, then top-ups alone, and then dummies, which may go with top-ups. It
+takes the fewest dummies, and then the least buffer in all, so the option only changes a layout if
+that saves a dummy.
+
+If you don't know how much to allow, leave the option out. Where `--top-up`, or a larger one, would
+get a layout, the refusal ends with the least that would do, as in "It balances with --top-up
+0.200."
+
+On up to 48 holes, it finds the best layout with top-ups, and that least amount, at the default
+effort. On larger rotors those searches may stop at their limit. Then it may miss a layout, name
+more than the least amount, or name none.
+
 ## How sure it is
 The proofs are about runs that end without a panic, and they stop at the plan. Putting it into words
 is only tested.
@@ -70,21 +99,28 @@ is only tested.
   that's cut off just when an option comes between `HOLES` and a sample. Telling options from
   samples, and refusing with the right sample's name, are only tested.
 - The rotor has the holes that you gave, and just those that you listed are blocked. A dummy's
-  limits are the ones that you gave, or else your lightest and heaviest sample. Reading the masses
-  and the samples is only tested.
-- When samples are given their holes, each gets exactly one, and the hole has that sample's mass. A
-  hole has room for just one tube.
+  limits are the ones that you gave, or else your lightest and heaviest sample, and the most buffer
+  is the `--top-up` that you gave. Reading the masses and the samples is only tested.
+- When samples are given their holes, each gets exactly one, and the hole has that sample's mass
+  plus its buffer. A hole has room for just one tube.
 - The remainder is that of these tubes' masses, divided by the polynomial that `cyclotomic` returns
   for this number of holes. That it's the right polynomial is only tested.
 - A plan's figures add up to its tubes in every hole, with dummies or without.
 - The search with dummies only starts after the search without them has found nothing. Each is made
   of several smaller searches, and only finds nothing if none of them found a layout.
+- Top-ups are only tried after the search as weighed has found nothing. If you allow them, a plan
+  only has dummies after the search with top-ups alone has found nothing too. If that one stopped
+  early, a plan with dummies or a refusal passes that on.
+- A load that gets a layout without `--top-up` is never refused with it.
+- The top-up that a refusal names is more than you gave, and the same load isn't refused with it.
+  That it's the least, and that one is named at all, are only tested.
 - The samples are only ruled out by a search that was given figures of all the rotor's primes, and
   said that it had finished. Finding the primes is only tested, and so is the search itself.
 - Every search is given your job, and 20 million steps for each unit of `--effort`.
 - Samples that fit in the usable holes are only refused after the search with dummies has found
-  nothing too, with all the rotor's primes and as many dummies as could fit. A refusal passes on
-  whether the searches said that they had finished.
+  nothing too, with all the rotor's primes and as many dummies as could fit, and so has the one with
+  top-ups and dummies, if you allow top-ups. A refusal passes on whether those searches said that
+  they had finished.
 - The dummy limits that it picks to suggest are just those that you left out, and none unless a
   usable hole is left for a dummy. When a refusal names them, and how, is only tested.
 - Once the arguments are accepted, it exits with 0 if there's a plan, and with 1 if there isn't.
@@ -95,6 +131,9 @@ is only tested.
   tubes, that's a second reason why they balance, which needs no polynomial.
 - Every sample has a hole, no blocked hole is used, and each dummy is within its limits.
 - A layout from the search without dummies has none.
+- No sample gets buffer without `--top-up`, or more than it allows. None is taken out, and no sample
+  ends up heavier than the heaviest.
+- A layout with top-ups has no more dummies than the one that you'd get without the option.
 
 **Only tested**
 - The primes and the cyclotomic polynomial, for every number of holes up to 1,000, and that a zero
@@ -108,6 +147,12 @@ is only tested.
     hold no whole figure, on up to 840. Nor may it once it has run out of steps.
 - That separate figures are preferred, and how few dummies are used. Random balanced loads lose some
   tubes, on ten rotors of 6 to 24 holes, and a search that finishes may need no more than were lost.
+- That the layout with top-ups is the best, has separate figures in the right order, and only
+  replaces another if it saves a dummy, and that a refusal names the least top-up.
+  - The search is compared with trying everything, for up to six samples on every rotor of up to 48
+    holes. The whole command is too, for up to seven samples on up to 15 holes.
+  - test/top_ups.py compares it with a slower model, on nearly full rotors of 24 to 48 holes.
+  - It has to finish at the default effort on hard loads, on every rotor of up to 48 holes.
 - All that's printed. The tests read the diagram, the table and the figures back, and check them
   against each other and the arguments.
 - That a higher `--effort` is never suggested at 100. The wording is tried at every effort.

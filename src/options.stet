@@ -15,7 +15,7 @@ pub data Options {
   blocked: List<Text> = [],  // holes that can't be used, counted from 1, as in 3,7
   empty_tube: Text? = none,  // an empty tube's mass, which is the least that a dummy can weigh
   full_tube: Text? = none,  // a tube's mass when full of water, the most that a dummy can weigh
-  top_up: Text? = none,  // the most buffer that may be added to any one sample to balance the load
+  top_up: Text? = none,  // top up lighter samples with buffer, by at most this much each
   effort: Effort = 1,  // search N times as long before giving up
 }
 
