@@ -1,7 +1,10 @@
 # Notes
 
 ## Open questions about the spec
-There are none.
+- What should `--first` do when the turn would put a tube in a blocked hole, as in
+  `12 3x12.5 -b 2 --first 6`? The ticket doesn't say, and rule 2 forbids that turn. For now it prints
+  the layout unturned, says so, and exits with 0. A refusal would break rules 11 and 12, since a
+  layout with top-ups may be the one that can't turn. It doesn't look for another layout that could.
 
 ## Rules that must always hold
 1. Each of my samples is in exactly one hole, and no hole has two tubes.
@@ -21,6 +24,10 @@ There are none.
 11. Giving `--top-up` never costs me a layout or adds a dummy.
 12. If it says that the load balances with some `--top-up`, the same command with that amount gives
     a layout.
+13. Turning changes no tube's mass or contents, nor the order of the tubes around the rotor, nor the
+    gaps between them. Blocked holes stay where they are.
+14. Without `--first`, nothing is turned. With it, S1 is in the hole that I chose, unless that turn
+    would put a tube in a blocked hole, and then I'm told so.
 
 ## Other rules that a user would notice
 - Each search has a limit on its steps. One that reaches it counts as failed, and dummies may
@@ -50,7 +57,7 @@ There are none.
   exists within the dummy limits and the `--top-up` that I gave, unless the hole count has two odd
   prime factors.
 - With top-ups, of two figures of the same shape, the lighter has the lower first hole. Samples that
-  end up equal take their holes in the order given, before any dummy.
+  end up equal take their holes in the order given, before any dummy. That's before any turn.
 - A layout with top-ups says why the samples alone wouldn't do, and then the total of the buffer,
   which leaves out the dummies' water. If it has no dummies and the search as weighed stopped early,
   the reason is "The search without top-ups stopped at its limit.", with the usual advice on effort.
@@ -61,8 +68,11 @@ There are none.
   and needs no buffer. It's printed like any layout without top-ups.
 - "It balances with --top-up 0.200." comes last in a refusal. The amount is at least 0.001, and more
   than I gave. If the search for it stops early, nothing says so.
-- Samples are S1, S2 and so on in the order given, and dummies D1, D2 and so on clockwise. Names
-  needn't differ.
+- Samples are S1, S2 and so on in the order given, and dummies D1, D2 and so on clockwise from hole
+  1, after any turn. Names needn't differ.
+- If a layout can't be turned, the last line above the diagram says so, and names the lowest blocked
+  hole that a tube would land in. That goes for a `--first` that's itself blocked, too.
+- A `--first` that isn't one of the rotor's holes exits with 2, even if the load would be refused.
 - An option between HOLES and a sample exits with 2, and the message quotes the first sample that's
   cut off. `--` by itself isn't an option, and `--help` works anywhere before it.
 - More samples than usable holes exits with 1. More than 1,000 is a mistake, and exits with 2.
