@@ -62,6 +62,11 @@ fn lay_on(edit masses: List<Int>, figure: Figure) {
   }
 }
 
+// Moves every corner `turn` holes clockwise, after which another of them may be the first.
+pub fn Figure.turned(self, holes: Size, turn: Size) -> Figure {
+  Figure { ..self, start: (@start + turn) % (holes / @sides) }
+}
+
 // Takes balanced masses apart, into figures that `combine` would put back together.
 pub fn take_apart(masses: [Int]) -> List<Figure> {
   holes = masses.size

@@ -1,4 +1,5 @@
-// The only way to make a Layout is `verify`, so a search can propose masses but can't approve them.
+// The only way to make a Layout is to `verify` one, or to turn one that was. So a search can
+// propose masses but can't approve them.
 import ./job { Job, Mass }
 import ./polynomial { cyclotomic, leaves }
 
@@ -184,3 +185,49 @@ fn seat(samples: [Mass], masses: [Int]) -> List<Slot> {
 }
 
 pub fn Layout.dummy_count(self) -> Size { @slots.count(slot => slot is :dummy(_)) }
+
+// How many holes clockwise every tube has to move to bring the first sample to `hole`.
+pub fn Layout.turn_to(self, hole: Size) -> Size {
+  require hole < @slots.size
+  claim result < @slots.size
+  claim every from, slot in @slots {
+    if slot == :sample(0) { (from + result) % @slots.size == hole }
+  }
+
+  from = @slots.find(:sample(0)) else panic("there is a sample")
+  (hole - from + @slots.size) % @slots.size
+}
+
+// The lowest blocked hole that a tube would land in. Blocked holes don't turn with the tubes.
+pub fn Layout.obstacle(self, turn: Size) -> Size? {
+  require turn < @slots.size
+  claim (result is not none) == any from, slot in @slots {
+    slot is not :empty and @job.is_blocked[(from + turn) % @slots.size]
+  }
+
+  for hole, slot in rotated(@slots, turn) {
+    if @job.is_blocked[hole] and slot is not :empty { return hole }
+  }
+
+  none
+}
+
+// This moves the slots themselves. Seating the samples again could swap equal ones.
+pub fn Layout.turned(self, turn: Size) -> Layout {
+  require turn < @slots.size and @obstacle(turn) is none
+  claim result.job == @job and result.buffers == @buffers
+  claim every from, slot in @slots {
+    to = (from + turn) % @slots.size
+    result.slots[to] == slot and result.masses[to] == @masses[from]
+  }
+
+  masses = rotated(@masses, turn)
+  if remainder(masses).any(term => term != 0) { panic("turning a layout unbalanced it") }
+  Layout { job: @job, slots: rotated(@slots, turn), masses, buffers: @buffers }
+}
+
+fn rotated<T: Copy>(ring: [T], turn: Size) -> List<T> {
+  require turn < ring.size
+
+  ring[ring.size - turn..] + ring[..ring.size - turn]
+}

@@ -52,3 +52,18 @@ test "the heaviest masses don't overflow on any rotor" {
     expect remainder(masses).any(term => term != 0)
   }
 }
+
+test "turning moves every tube on alike, past the last hole, and equal ones don't swap" {
+  layout = verify(job_of(6, [7, 5, 6]), [5, 7, 0, 5, 7, 0], [0, 0, 1])
+  expect layout.turn_to(1) == 0 and layout.turn_to(3) == 2 and layout.turn_to(0) == 5
+  expect layout.turned(0) == layout
+
+  turned = layout.turned(2)
+  expect turned.slots == [:sample(2), :empty, :sample(1), :sample(0), :empty, :dummy(5)]
+  expect turned.masses == [7, 0, 5, 7, 0, 5] and turned.buffers == [0, 0, 1]
+}
+
+test "finds the lowest blocked hole that a sample or a dummy would be turned into" {
+  layout = verify_as_weighed(job_of(8, [5], blocked: [1, 3, 6, 7]), [5, 0, 0, 0, 5, 0, 0, 0])
+  expect List.filled_by(8, turn => layout.obstacle(turn)) == [none, 1, 6, 3, none, 1, 6, 3]
+}

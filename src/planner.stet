@@ -158,6 +158,21 @@ pub proof fn a_named_top_up_gives_a_layout(job: Job, steps: Size, given: Mass?) 
   }
 }
 
+// Turns the plan clockwise until the first sample is in `hole`, unless a blocked hole is in the
+// way.
+pub fn Plan.starting_at(self, hole: Size) -> Plan {
+  require hole < @layout.slots.size
+
+  turn = @layout.turn_to(hole)
+  if @layout.obstacle(turn) is not none { return self }
+
+  Plan {
+    layout: @layout.turned(turn),
+    figures: @figures.map(figure => figure.turned(@layout.slots.size, turn)),
+    setback: @setback,
+  }
+}
+
 fn setback_of(is_finished: Bool) -> Setback {
   if is_finished { :ruled_out } else { :stopped_early }
 }
