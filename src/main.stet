@@ -29,8 +29,14 @@ fn main() -> u8 {
   claim before planner.plan(_, _, _) { options.check_order returned _ }
   claim before options.check_order(checked) { cli.parse<Options>(_, checked) returned _ }
 
-  // It only prints a layout that the planner made.
-  claim before report.plan_text(printed, _) { planner.plan returned printed }
+  // It only prints a layout that the planner made, and only turns it to the hole that --first
+  // gives.
+  claim before report.plan_text(printed, told) {
+    any planner.plan returned made {
+      if told.first is some(hole) { printed == made.starting_at(hole - 1) } else { printed == made }
+    }
+  }
+
   claim before Console.print(_) { report.plan_text returned _ }
 
   // Its advice goes by the options that were given.
@@ -51,6 +57,7 @@ fn main() -> u8 {
     return report_error(1, report.refusal_text(job, refusal, given))
   }
 
-  for line in report.plan_text(plan, given).lines() { Console.print(line) }
+  to_load = if given.first is some(hole) { plan.starting_at(hole - 1) } else { plan }
+  for line in report.plan_text(to_load, given).lines() { Console.print(line) }
   0
 }

@@ -159,6 +159,7 @@ test "refuses a sample that an option cuts off from HOLES" with scenarios {
     expect run_command("12 -b 3 liver=5 5") == cut_off_error("liver=5")
     expect run_command("12 5 5 --empty-tube 1 5") == cut_off_error("5")
     expect run_command("6 50 51 --top-up 1 52") == cut_off_error("52")
+    expect run_command("6 5 --first 2 7") == cut_off_error("7")
   })
 }
 
@@ -168,6 +169,7 @@ table OptionKind | long_name: Str | value: Str {
   full_tube      | "--full-tube"  | "9"
   top_up         | "--top-up"     | "0.5"
   effort         | "--effort"     | "2"
+  first          | "--first"      | "4"
 }
 
 type Spelling = spaced | joined | short_spaced | short_joined
@@ -265,7 +267,7 @@ test "--help works wherever it is" with scenarios {
   with_tool(() => {
     help = run_command("--help")
     expect help.exit_code == 0 and help.stdout.starts_with("usage: rotor")
-    expect help.stdout.contains("--top-up GRAMS")
+    expect help.stdout.contains("--top-up GRAMS") and help.stdout.contains("--first HOLE")
     for arguments in ["12 --help 5", "12 5 -b 3 7 -h"] { expect run_command(arguments) == help }
   })
 }
@@ -602,6 +604,197 @@ test "the top-up that a refusal names gives a layout, and trying everything find
       } else {
         expect best_topped_up(request.job(), 1_000_000) is none
       }
+    }
+  })
+}
+
+test "--first turns a layout with top-ups, and each sample keeps its buffer" with scenarios {
+  expected = """
+    Balanced: 6 samples and no dummies in a rotor of 8 holes.
+    The samples can't balance by themselves.
+    Top up 3 samples with 1.100 g of buffer in all.
+
+            1:S1
+     8:S2          2:S3
+
+
+
+    7         +         3
+
+
+
+     6:S4          4:S5
+            5:S6
+
+    S is a sample, D a dummy and ## a blocked hole. The rest stay empty.
+
+    Hole  Tube      Mass  Contents
+       1  S1    58.100 g  liver
+       2  S3    58.900 g  sample
+       4  S5    57.600 g  sample: add 0.400 g of buffer
+       5  S6    58.100 g  sample: add 0.100 g of buffer
+       6  S4    58.900 g  sample: add 0.600 g of buffer
+       8  S2    57.600 g  sample
+
+    Figures:
+      pair of 58.100 g in holes 1, 5
+      pair of 58.900 g in holes 2, 6
+      pair of 57.600 g in holes 4, 8
+
+    Check: the polynomial of the masses leaves remainder 0 when it's divided by
+      Phi_8(x) = x^4 + 1
+    """
+  with_tool(() => {
+    expect run_command("8 liver=58.1 57.6 58.9 58.3 57.2 58 --top-up 2 --first 1")
+      == CommandResult { stdout: "{expected}\n" }
+  })
+}
+
+test "--first numbers the dummies afresh, and sorts the figures by their new holes" with scenarios {
+  expected = """
+    Balanced: 2 samples and 2 dummies in a rotor of 6 holes.
+    The samples can't balance by themselves.
+
+             1:D1
+
+    6:D2                2
+
+
+               +
+
+
+      5               3:S1
+
+             4:S2
+
+    S is a sample, D a dummy and ## a blocked hole. The rest stay empty.
+
+    Hole  Tube     Mass  Contents
+       1  D1    7.000 g  dummy: add 5.000 g of water to an empty tube
+       3  S1    5.000 g  sample
+       4  S2    7.000 g  sample
+       6  D2    5.000 g  dummy: add 3.000 g of water to an empty tube
+
+    Figures:
+      pair of 7.000 g in holes 1, 4
+      pair of 5.000 g in holes 3, 6
+
+    Check: the polynomial of the masses leaves remainder 0 when it's divided by
+      Phi_6(x) = x^2 - x + 1
+    """
+  with_tool(() => {
+    expect run_command("6 5 7 --empty-tube 2 --first 3") == CommandResult { stdout: "{expected}\n" }
+  })
+}
+
+test "--first turns figures that share a hole, and equal tubes don't swap" with scenarios {
+  expected = """
+    Balanced: 4 samples and no dummies in a rotor of 6 holes.
+
+             1:S2
+
+    6:S3              2:S4
+
+
+               +
+
+
+      5                 3
+
+             4:S1
+
+    S is a sample, D a dummy and ## a blocked hole. The rest stay empty.
+
+    Hole  Tube     Mass  Contents
+       1  S2    5.000 g  sample
+       2  S4    3.000 g  sample
+       4  S1    8.000 g  sample
+       6  S3    3.000 g  sample
+
+    Figures:
+      pair of 5.000 g in holes 1, 4
+      triangle of 3.000 g in holes 2, 4, 6
+    Where figures share a hole, its one tube weighs their sum.
+
+    Check: the polynomial of the masses leaves remainder 0 when it's divided by
+      Phi_6(x) = x^2 - x + 1
+    """
+  with_tool(() => {
+    expect run_command("--first 4 6 8 5 3 3") == CommandResult { stdout: "{expected}\n" }
+  })
+}
+
+test "--first leaves a blocked hole where it is" with scenarios {
+  expected = """
+    Balanced: 3 samples and no dummies in a rotor of 12 holes.
+
+                 1
+          12         2:##
+
+     11:S1               3:S2
+
+
+    10           +           4
+
+
+       9                   5
+
+           8           6
+               7:S3
+
+    S is a sample, D a dummy and ## a blocked hole. The rest stay empty.
+
+    Hole  Tube      Mass  Contents
+       3  S2    12.500 g  sample
+       7  S3    12.500 g  sample
+      11  S1    12.500 g  sample
+
+    Figures:
+      triangle of 12.500 g in holes 3, 7, 11
+
+    Check: the polynomial of the masses leaves remainder 0 when it's divided by
+      Phi_12(x) = x^4 - x^2 + 1
+    """
+  with_tool(() => {
+    expect run_command("12 3x12.5 -b 2 --first 11") == CommandResult { stdout: "{expected}\n" }
+  })
+}
+
+test "--first changes nothing if S1 is there already, or if the load is refused" with scenarios {
+  with_tool(() => {
+    expect run_command("12 3x12.5 -b 1 --first 3") == run_command("12 3x12.5 -b 1")
+    expect run_command("4 50 51.5 52 --first 2").stderr.ends_with("--top-up 0.500.\n")
+    for load in ["4 50 51.5 52", "4 3x1 -b 1,2", "7 1 -b 2"] {
+      refused = run_command(load)
+      expect refused.exit_code == 1 and run_command("{load} --first 2") == refused
+    }
+  })
+}
+
+test "--first has to be one of the rotor's holes" with scenarios {
+  with_tool(() => {
+    for text in ["7", "0", "-1", "1.5", "2.0", "1,2", "S1", "99999999999999999999", ""] {
+      for load in ["6 5 5 --first ", "6 5 5 --first=", "6 7x5 --first="] {
+        run = run_command("{load}{text}".trim())
+        expect run is CommandResult { exit_code: 2, stdout: "", .. }
+        expect run.stderr.contains("--first")
+      }
+    }
+  })
+}
+
+test "a turn into a blocked hole isn't made, and it says so" with scenarios {
+  with_tool(() => {
+    for (load, first, blocked) in [
+      ("12 3x12.5 -b 2", 2, 2),  // S1 itself would be blocked,
+      ("12 3x12.5 -b 2", 6, 2),  // or another sample,
+      ("4 5 -b 4", 2, 4),        // or a dummy.
+      ("4 5 5.1 -b 4 --top-up 1", 2, 4),
+    ] {
+      notice = "Not turned: --first {first} would put a tube in hole {blocked}, which is blocked."
+      (summary, some(rest)) = run_command(load).stdout.cut_text("\n\n") else panic("no layout")
+      expect run_command("{load} --first {first}")
+        == CommandResult { stdout: "{summary}\n{notice}\n\n{rest}" }
     }
   })
 }

@@ -17,7 +17,8 @@ pub data Options {
   full_tube: Text? = none,  // a tube's mass when full of water, the most that a dummy can weigh
   top_up: Text? = none,  // top up lighter samples with buffer, by at most this much each
   effort: Effort = 1,  // search N times as long before giving up
-}
+  first: Int? = none,  // turn the layout clockwise to put S1 here, if blocked holes allow it
+} where 1 <= (first else 1) <= holes, "--first has to be from 1 to the number of holes"
 
 pub Options is cli.Cli {
   holes as "HOLES",
@@ -26,7 +27,8 @@ pub Options is cli.Cli {
   empty_tube as "--empty-tube GRAMS",
   full_tube as "--full-tube GRAMS",
   top_up as "--top-up GRAMS",
-  effort as "--effort N"
+  effort as "--effort N",
+  first as "--first HOLE"
 }
 
 // Options doesn't say what order things were typed in, so the command line is read again as a list
@@ -38,6 +40,7 @@ type Word =
   | full_tube(Text)
   | top_up(Text)
   | effort(Text)
+  | first(Text)
 
 data CommandLine { words: List<Word> }
 

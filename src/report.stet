@@ -95,6 +95,12 @@ fn summary(plan: Plan, given: Options) -> Text {
     )
   }
 
+  // If the plan was turned, there's no turn left to make, and so nothing is in the way.
+  first = given.first else return text
+  if plan.layout.obstacle(plan.layout.turn_to(first - 1)) is some(hole) {
+    text.add("Not turned: --first {first} would put a tube in hole {hole + 1}, which is blocked.\n")
+  }
+
   text
 }
 
