@@ -798,3 +798,60 @@ test "a turn into a blocked hole isn't made, and it says so" with scenarios {
     }
   })
 }
+
+test "with --first at any hole, it prints the same layout renumbered, or the same refusal"
+    with scenarios {
+  set_time_limit(120s)
+  holes = each(4, 6, 9, 10, 12, 15)
+  var rng = random.new(holes), turned = 0, unturned = 0
+  with_tool(() => {
+    for _ in 0..25 {
+      top_up: Int? = if rng.below(2) == 0 { 100 * (1 + rng.below(4)) } else { none }
+      request = Request { ..random_request(holes, edit rng), top_up }
+      before = run_command(request.arguments())
+      for first in 1..=holes {
+        run = run_command("{request.arguments()} --first {first}")
+        expect run.exit_code == before.exit_code and run.stderr == before.stderr
+        if before.exit_code != 0 {
+          expect run == before
+        } else if request.expect_turned(before.stdout, first, run.stdout) {
+          turned += 1
+        } else {
+          unturned += 1
+        }
+      }
+    }
+  })
+
+  expect turned > 0 and unturned > 0
+}
+
+test "--first turns figures of negative mass, though they cross blocked holes" with scenarios {
+  // The tubes' only holes, and those one further on.
+  usable = [6, 7, 13, 19, 25, 26, 8, 14, 20, 27]
+  request = Request { holes: 30, masses: [7; 6], blocked: all_holes_but(30, usable, first: 1) }
+  with_tool(() => {
+    before = run_command(request.arguments()).stdout
+    expect before.contains("negative mass")
+    var turned = 0
+    for first in 1..=30 {
+      after = run_command("{request.arguments()} --first {first}").stdout
+      if request.expect_turned(before, first, after) { turned += 1 }
+    }
+
+    expect turned == 2
+  })
+}
+
+test "with --first, a top-up that can't be turned costs no layout, even if a refusal named it"
+    with scenarios {
+  with_tool(() => {
+    load = "12 5 5.1 5.2 -b 1 --first 9"
+    expect run_command(load).stdout.contains(" 9:S1")
+    topped_up = run_command("{load} --top-up 0.2")
+    expect topped_up.exit_code == 0 and topped_up.stdout.contains("Not turned")
+
+    expect run_command("4 5 5.1 -b 4 --first 2").stderr.ends_with("with --top-up 0.100.\n")
+    expect run_command("4 5 5.1 -b 4 --first 2 --top-up 0.1").exit_code == 0
+  })
+}

@@ -57,6 +57,46 @@ pub fn Request.expect_answered_by(self, output: Str) {
     == "Phi_{@holes}(x) = {polynomial.text(polynomial.cyclotomic(@holes))}"
 }
 
+// Renumbers `before` as a person would by hand, to check what was printed with `--first`. Returns
+// false if a blocked hole was in the way.
+pub fn Request.expect_turned(self, before: Str, first: Int, after: Str) -> Bool {
+  start = read_table(before).first_where(row => row.label == "S1") else panic("there is a sample")
+  turn = first - start.hole
+  var rows = read_table(before).map(row => Row { ..row, hole: @moved(row.hole, turn) })
+  rows.sort_by(row => row.hole)
+  if rows.first_where(row => @blocked.has(row.hole)) is some(row) {
+    notice = "Not turned: --first {first} would put a tube in hole {row.hole}, which is blocked.\n"
+    expect after.contains(notice) and after.replace(notice, "") == before
+    return false
+  }
+
+  var dummies = 0
+  for edit row in rows {
+    if row.label.starts_with("S") { continue }
+    dummies += 1
+    row.label = "D{dummies}"
+  }
+
+  expect read_table(after) == rows
+  @expect_diagram(rows, after)
+
+  figures = read_figures(before).map(figure => {
+    ListedFigure { ..figure, holes: figure.holes.map(hole => @moved(hole, turn)).sorted() }
+  })
+
+  expect read_figures(after) == figures.sorted_by(figure => (figure.holes[0], figure.holes.size))
+  expect other_lines(after) == other_lines(before)
+  true
+}
+
+fn Request.moved(self, hole: Int, turn: Int) -> Int { (hole - 1 + turn).floor_mod(@holes) + 1 }
+
+// The summary, the remarks on the figures, and the check.
+fn other_lines(output: Str) -> List<Text> {
+  remarks = section(output, "Figures:").filter(line => not line.starts_with("  "))
+  ["{output.cut_text("\n\n").0}"] + remarks + section(output, "Check:")
+}
+
 // The number of dummies in a printed layout, and its buffer in all.
 pub fn Request.cost_of(self, output: Str) -> (Int, Int) {
   rows = read_table(output)

@@ -9,11 +9,13 @@ import re
 import subprocess
 
 
-def check(holes, masses, blocked=(), max_dummies=None):
+def check(holes, masses, blocked=(), max_dummies=None, first=None):
     """The masses are in milligrams, and the holes are counted from 1."""
     command = [os.environ["PROGRAM"], str(holes)] + [f"{mass / 1000:.3f}" for mass in masses]
     if blocked:
         command += ["--blocked", ",".join(map(str, blocked))]
+    if first:
+        command += ["--first", str(first)]
     run = subprocess.run(command, capture_output=True, text=True, timeout=120)
     assert run.returncode == 0, (command, run.stderr)
 
@@ -25,6 +27,7 @@ def check(holes, masses, blocked=(), max_dummies=None):
 
     samples = sorted((int(label[1:]), mass) for _, label, mass in tubes if label[0] == "S")
     assert samples == list(enumerate(masses, 1)), command
+    assert first is None or (first, "S1", masses[0]) in tubes, command
     dummies = [mass for _, label, mass in tubes if label[0] == "D"]
     assert all(min(masses) <= mass <= max(masses) for mass in dummies), command
     assert max_dummies is None or len(dummies) <= max_dummies, (command, len(dummies))
@@ -73,3 +76,8 @@ check(997, [1], max_dummies=996)
 check(840, [5000] * 839, max_dummies=1)
 check(840, unrelated(560))
 check(840, [5000] * 561, blocked=rng.sample(range(1, 841), 105), max_dummies=0)
+
+check(1000, [1_000_000_000] * 1000, max_dummies=0, first=1000)
+check(1000, unrelated(500), first=778)
+check(997, [1], max_dummies=996, first=500)
+check(840, unrelated(560), first=839)
