@@ -62,8 +62,37 @@ fn lay_on(edit masses: List<Int>, figure: Figure) {
   }
 }
 
-// Moves every corner `turn` holes clockwise, after which another of them may be the first.
-pub fn Figure.turned(self, holes: Size, turn: Size) -> Figure {
+// Moves every corner `turn` holes clockwise, after which another of them may be a figure's first.
+pub fn turned(holes: Size, figures: [Figure], turn: Size) -> List<Figure> {
+  require turn < holes
+  proved require figures.all(figure => is_regular(holes, figure))
+  claim result.all(figure => is_regular(holes, figure))
+  claim every hole in 0..holes {
+    result.sum(figure => mass_in(holes, figure, hole))
+      == figures.sum(figure => mass_in(holes, figure, (hole - turn).floor_mod(holes)))
+  }
+
+  var moved = List<Figure>()
+  for at, figure in figures {
+    invariant moved.all(other => is_regular(holes, other))
+    invariant every hole in 0..holes {
+      moved.sum(other => mass_in(holes, other, hole))
+        == figures[..at].sum(other => mass_in(holes, other, (hole - turn).floor_mod(holes)))
+    }
+
+    moved.push(figure.turned(holes, turn))
+  }
+
+  moved
+}
+
+fn Figure.turned(self, holes: Size, turn: Size) -> Figure {
+  proved require is_regular(holes, self) and turn < holes
+  claim is_regular(holes, result)
+  claim every hole in 0..holes {
+    mass_in(holes, result, hole) == mass_in(holes, self, (hole - turn).floor_mod(holes))
+  }
+
   Figure { ..self, start: (@start + turn) % (holes / @sides) }
 }
 

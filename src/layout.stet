@@ -186,12 +186,29 @@ fn seat(samples: [Mass], masses: [Int]) -> List<Slot> {
 
 pub fn Layout.dummy_count(self) -> Size { @slots.count(slot => slot is :dummy(_)) }
 
+// Whether every hole's tube, or its lack of one, has moved on by `turn` holes.
+pub spec fn is_turned(before: Layout, turn: Int, after: Layout) -> Bool {
+  after.slots.size == before.slots.size and every from, slot in before.slots {
+    to = (from + turn).floor_mod(before.slots.size)
+    after.slots[to] == slot and after.masses[to] == before.masses[from]
+  }
+}
+
+// Whether moving every tube on by `turn` holes would put one in a blocked hole.
+pub spec fn would_block(layout: Layout, turn: Int) -> Bool {
+  any from, slot in layout.slots {
+    slot is not :empty and layout.job.is_blocked[(from + turn).floor_mod(layout.slots.size)]
+  }
+}
+
 // How many holes clockwise every tube has to move to bring the first sample to `hole`.
 pub fn Layout.turn_to(self, hole: Size) -> Size {
   require hole < @slots.size
   claim result < @slots.size
   claim every from, slot in @slots {
-    if slot == :sample(0) { (from + result) % @slots.size == hole }
+    if slot == :sample(0) {
+      result == if hole >= from { hole - from } else { @slots.size - from + hole }
+    }
   }
 
   from = @slots.find(:sample(0)) else panic("there is a sample")
@@ -201,9 +218,7 @@ pub fn Layout.turn_to(self, hole: Size) -> Size {
 // The lowest blocked hole that a tube would land in. Blocked holes don't turn with the tubes.
 pub fn Layout.obstacle(self, turn: Size) -> Size? {
   require turn < @slots.size
-  claim (result is not none) == any from, slot in @slots {
-    slot is not :empty and @job.is_blocked[(from + turn) % @slots.size]
-  }
+  claim (result is not none) == would_block(self, turn)
 
   for hole, slot in rotated(@slots, turn) {
     if @job.is_blocked[hole] and slot is not :empty { return hole }
@@ -215,11 +230,8 @@ pub fn Layout.obstacle(self, turn: Size) -> Size? {
 // This moves the slots themselves. Seating the samples again could swap equal ones.
 pub fn Layout.turned(self, turn: Size) -> Layout {
   require turn < @slots.size and @obstacle(turn) is none
-  claim result.job == @job and result.buffers == @buffers
-  claim every from, slot in @slots {
-    to = (from + turn) % @slots.size
-    result.slots[to] == slot and result.masses[to] == @masses[from]
-  }
+  claim result.job == @job and result.buffers == @buffers and is_turned(self, turn, result)
+  claim every hole, mass in result.masses { mass == @masses[(hole - turn).floor_mod(@slots.size)] }
 
   masses = rotated(@masses, turn)
   if remainder(masses).any(term => term != 0) { panic("turning a layout unbalanced it") }

@@ -162,13 +162,29 @@ pub proof fn a_named_top_up_gives_a_layout(job: Job, steps: Size, given: Mass?) 
 // way.
 pub fn Plan.starting_at(self, hole: Size) -> Plan {
   require hole < @layout.slots.size
+  spec holes = @layout.slots.size
+  claim result.layout.job == @layout.job and result.setback == @setback
+
+  // Every tube moves on as far as it takes to bring the first sample to the hole, with its mass and
+  // its buffer. If that would put one in a blocked hole, nothing moves.
+  claim result.layout.buffers == @layout.buffers
+  claim every start, first in @layout.slots {
+    if first == :sample(0) {
+      distance = if hole >= start { hole - start } else { holes - start + hole }
+      if layout.would_block(@layout, distance) {
+        result == self
+      } else {
+        layout.is_turned(@layout, distance, result.layout) and result.layout.slots[hole] == first
+      }
+    }
+  }
 
   turn = @layout.turn_to(hole)
   if @layout.obstacle(turn) is not none { return self }
 
   Plan {
     layout: @layout.turned(turn),
-    figures: @figures.map(figure => figure.turned(@layout.slots.size, turn)),
+    figures: figures.turned(@layout.slots.size, @figures, turn),
     setback: @setback,
   }
 }
