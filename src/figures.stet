@@ -72,18 +72,7 @@ pub fn turned(holes: Size, figures: [Figure], turn: Size) -> List<Figure> {
       == figures.sum(figure => mass_in(holes, figure, (hole - turn).floor_mod(holes)))
   }
 
-  var moved = List<Figure>()
-  for at, figure in figures {
-    invariant moved.all(other => is_regular(holes, other))
-    invariant every hole in 0..holes {
-      moved.sum(other => mass_in(holes, other, hole))
-        == figures[..at].sum(other => mass_in(holes, other, (hole - turn).floor_mod(holes)))
-    }
-
-    moved.push(figure.turned(holes, turn))
-  }
-
-  moved
+  figures.map(figure => figure.turned(holes, turn))
 }
 
 fn Figure.turned(self, holes: Size, turn: Size) -> Figure {
