@@ -53,6 +53,7 @@ Build it with `stet build -o rotor`. Then give it the number of holes, and each 
 | `--full-tube GRAMS` | The most that a dummy may weigh, by default the heaviest sample. |
 | `--top-up GRAMS` | The most buffer that any one sample may get. Without it, none gets any. |
 | `--effort N` | Search up to N times as long, from 1 to 100. A hard load on a large rotor can take 4 seconds and 50 MB for each unit, so minutes and gigabytes at 100. |
+| `--first HOLE` | Turn the layout clockwise until S1 is in this hole, from 1 to `HOLES`. |
 
 Keep `HOLES` and the samples together. Options go before them, after them, or both, and a sample that
 comes after an option that follows `HOLES` is refused. That catches a space for the comma in
@@ -90,6 +91,27 @@ On up to 48 holes, it finds the best layout with top-ups, and that least amount,
 effort. On larger rotors those searches may stop at their limit. Then it may miss a layout, name
 more than the least amount, or name none.
 
+## Choosing the first hole
+With `--first`, it finds the same layout as without, and then turns it clockwise until S1 is in that
+hole. Every tube moves on by the same number of holes, so nothing is mirrored or swapped. The
+diagram, the table and the figures give the new holes. Dummies are numbered clockwise from hole 1.
+
+    $ ./rotor 6 5 7 --first 3
+    ...
+    Hole  Tube     Mass  Contents
+       1  D1    7.000 g  dummy: add water until the tube weighs this
+       3  S1    5.000 g  sample
+       4  S2    7.000 g  sample
+       6  D2    5.000 g  dummy: add water until the tube weighs this
+
+Blocked holes don't turn. If a tube would land in one, you get the layout unturned, with a line that
+says so, and it still exits with 0. It doesn't look for another layout, so try another hole.
+
+    $ ./rotor 12 3x12.5 --blocked 2 --first 6
+    Balanced: 3 samples and no dummies in a rotor of 12 holes.
+    Not turned: --first 6 would put a tube in hole 2, which is blocked.
+    ...
+
 ## How sure it is
 The proofs are about runs that end without a panic, and they stop at the plan. Putting it into words
 is only tested.
@@ -123,10 +145,13 @@ is only tested.
   they had finished.
 - The dummy limits that it picks to suggest are just those that you left out, and none unless a
   usable hole is left for a dummy. When a refusal names them, and how, is only tested.
+- Without `--first`, the plan isn't turned. With it, S1 ends up in that hole, and every tube moves on
+  by the same number of holes, with its mass and its buffer. The one exception is a turn that would
+  put a tube in a blocked hole, and then nothing moves. The line that says so is only tested.
 - Once the arguments are accepted, it exits with 0 if there's a plan, and with 1 if there isn't.
 
 **Checked on every run,** with a proof that no plan is made without these checks
-- The remainder of the tubes' masses is exactly zero.
+- The remainder of the tubes' masses is exactly zero, and is again after a turn.
 - Each figure's corners are evenly spaced around the whole rotor. Since the figures add up to the
   tubes, that's a second reason why they balance, which needs no polynomial.
 - Every sample has a hole, no blocked hole is used, and each dummy is within its limits.
@@ -154,7 +179,8 @@ is only tested.
   - test/top_ups.py compares it with a slower model, on nearly full rotors of 24 to 48 holes.
   - It has to finish at the default effort on hard loads, on every rotor of up to 48 holes.
 - All that's printed. The tests read the diagram, the table and the figures back, and check them
-  against each other and the arguments.
+  against each other and the arguments. With `--first`, they're compared with the printout without
+  it, renumbered.
 - That a higher `--effort` is never suggested at 100. The wording is tried at every effort.
   slow/highest_effort.sh, which the gate doesn't run, takes real searches to their limit at 100.
 
