@@ -62,15 +62,32 @@ fn lay_on(edit masses: List<Int>, figure: Figure) {
   }
 }
 
+// Whether `moved` are regular, and put in each hole what `figures` put `turn` holes further back.
+pub spec fn are_turned(holes: Int, figures: [Figure], turn: Int, moved: [Figure]) -> Bool {
+  moved.all(figure => is_regular(holes, figure)) and every hole in 0..holes {
+    moved.sum(figure => mass_in(holes, figure, hole))
+      == figures.sum(figure => mass_in(holes, figure, (hole - turn).floor_mod(holes)))
+  }
+}
+
+pub proof fn still_add_up(
+  figures: [Figure],
+  masses: [Int],
+  moved: [Figure],
+  after: [Int],
+  turn: Int,
+) {
+  require add_up_to(figures, masses) and are_turned(masses.size, figures, turn, moved)
+  require after.size == masses.size
+  require every hole, mass in after { mass == masses[(hole - turn).floor_mod(masses.size)] }
+  claim add_up_to(moved, after)
+}
+
 // Moves every corner `turn` holes clockwise, after which another of them may be a figure's first.
 pub fn turned(holes: Size, figures: [Figure], turn: Size) -> List<Figure> {
   require turn < holes
   proved require figures.all(figure => is_regular(holes, figure))
-  claim result.all(figure => is_regular(holes, figure))
-  claim every hole in 0..holes {
-    result.sum(figure => mass_in(holes, figure, hole))
-      == figures.sum(figure => mass_in(holes, figure, (hole - turn).floor_mod(holes)))
-  }
+  claim are_turned(holes, figures, turn, result)
 
   figures.map(figure => figure.turned(holes, turn))
 }

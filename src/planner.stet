@@ -182,11 +182,12 @@ pub fn Plan.starting_at(self, hole: Size) -> Plan {
   turn = @layout.turn_to(hole)
   if @layout.obstacle(turn) is not none { return self }
 
-  Plan {
-    layout: @layout.turned(turn),
-    figures: figures.turned(@layout.slots.size, @figures, turn),
-    setback: @setback,
-  }
+  turned = @layout.turned(turn)
+  moved = figures.turned(@layout.slots.size, @figures, turn)
+
+  // Each hole gets its figures and its mass from the same hole further back.
+  proof figures.still_add_up(@figures, @layout.masses, moved, turned.masses, turn)
+  Plan { layout: turned, figures: moved, setback: @setback }
 }
 
 fn setback_of(is_finished: Bool) -> Setback {
