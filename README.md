@@ -113,44 +113,49 @@ says so, and it still exits with 0. It doesn't look for another layout, so try a
     ...
 
 ## How sure it is
-The proofs are about runs that end without a panic, and they stop at the plan. Putting it into words
-is only tested.
+The proofs cover the layout or the refusal that it works out, in runs that end without a panic. They
+don't cover the printing. Nor do they show that a search finds a layout whenever there is one, so
+"can't balance by themselves" and the fewest dummies are only tested. Below, a search *fails* if it
+finds no layout, whether it finished or stopped at its limit.
 
-**Proved**
-- Nothing is planned until the order of the arguments has been checked, and the check finds a sample
-  that's cut off just when an option comes between `HOLES` and a sample. Telling options from
-  samples, and refusing with the right sample's name, are only tested.
-- The rotor has the holes that you gave, and just those that you listed are blocked. A dummy's
-  limits are the ones that you gave, or else your lightest and heaviest sample, and the most buffer
-  is the `--top-up` that you gave. Reading the masses and the samples is only tested.
-- When samples are given their holes, each gets exactly one, and the hole has that sample's mass
-  plus its buffer. A hole has room for just one tube.
-- The remainder is that of these tubes' masses, divided by the polynomial that `cyclotomic` returns
-  for this number of holes. That it's the right polynomial is only tested.
-- A plan's figures add up to its tubes in every hole, with dummies or without.
-- The search with dummies only starts after the search without them has found nothing. Each is made
-  of several smaller searches, and only finds nothing if none of them found a layout.
-- Top-ups are only tried after the search as weighed has found nothing. If you allow them, a plan
-  only has dummies after the search with top-ups alone has found nothing too. If that one stopped
-  early, a plan with dummies or a refusal passes that on.
+**Proved of your arguments**
+- The rotor has the holes that you gave, and just those that you listed are blocked.
+- A dummy's limits are the ones that you gave, or else your lightest and heaviest sample.
+- Every search gets your load, and 20 million steps for each unit of `--effort`.
+- Before any search, it looks for an option between `HOLES` and a sample, and finds one just when
+  there is one. That it then refuses the command is only tested.
+- Once the arguments are accepted, it exits with 0 if it has a layout, and with 1 if it hasn't.
+
+Telling options from samples, and reading the masses, counts and names, are only tested.
+
+**Proved of a layout**
+- Each sample is in exactly one hole, and weighs what you gave plus its buffer. No hole has two
+  tubes.
+- The figures add up to the tube in every hole.
+- The remainder comes from dividing these very tubes' masses. That it divides by the right
+  polynomial for the rotor is only tested.
+- You only get buffer or dummies after the search with the samples as weighed has failed. With
+  `--top-up`, you only get dummies after the search with top-ups alone has failed too.
+- Without `--first`, nothing is turned. With it, S1 ends up in that hole, and every tube moves on by
+  the same number of holes, with its mass and its buffer. But if that would put a tube in a blocked
+  hole, nothing moves.
+
+**Proved of a refusal**
+- Samples that fit in the usable holes are only refused after every search has failed: as weighed,
+  with as many dummies as could fit, and with any top-ups that you allowed.
 - A load that gets a layout without `--top-up` is never refused with it.
-- The top-up that a refusal names is more than you gave, and the same load isn't refused with it.
-  That it's the least, and that one is named at all, are only tested.
-- The samples are only ruled out by a search that was given figures of all the rotor's primes, and
-  said that it had finished. Finding the primes is only tested, and so is the search itself.
-- Every search is given your job, and 20 million steps for each unit of `--effort`.
-- Samples that fit in the usable holes are only refused after the search with dummies has found
-  nothing too, with all the rotor's primes and as many dummies as could fit, and so has the one with
-  top-ups and dummies, if you allow top-ups. A refusal passes on whether those searches said that
-  they had finished.
-- The dummy limits that it picks to suggest are just those that you left out, and none unless a
-  usable hole is left for a dummy. When a refusal names them, and how, is only tested.
-- Without `--first`, the plan isn't turned. With it, S1 ends up in that hole, and every tube moves on
-  by the same number of holes, with its mass and its buffer. The one exception is a turn that would
-  put a tube in a blocked hole, and then nothing moves. The line that says so is only tested.
-- Once the arguments are accepted, it exits with 0 if there's a plan, and with 1 if there isn't.
+- If it names a top-up, that's more than you gave, and the same load isn't refused with it. That
+  it's the least, and that one is named at all, are only tested.
+- It only picks dummy limits to suggest that you left out, and none unless a dummy could fit.
 
-**Checked on every run,** with a proof that no plan is made without these checks
+**Proved of a search that stops early**
+- It only concludes that the samples can't balance by themselves if the search as weighed reported
+  that it had finished, with every shape of figure allowed. Listing those shapes is only tested.
+- If the search with top-ups alone stops early, a refusal or a layout with dummies records that. A
+  refusal also records whether the searches with dummies finished.
+
+**Checked on every run.** It's proved that no layout gets past these checks. If one of them failed,
+the run would end in a panic.
 - The remainder of the tubes' masses is exactly zero, and is again after a turn.
 - Each figure's corners are evenly spaced around the whole rotor. Since the figures add up to the
   tubes, that's a second reason why they balance, which needs no polynomial.
@@ -186,7 +191,8 @@ is only tested.
 
 The dummies are the fewest that the search found. There may be a layout with fewer, or one where it
 found none, if it ran out of steps, or if the hole count has two odd prime factors, as 15, 21, 30
-and 60 do. On those rotors it doesn't try every mass for a dummy, whatever the `--effort`.
-This load is refused, though seven dummies balance it:
+and 60 do. A layout doesn't say when the search for fewer dummies ran out of steps. And on those
+rotors it doesn't try every mass for a dummy, whatever the `--effort`. This load is refused, though
+seven dummies balance it:
 
     ./rotor 15 11.192 11.337 10.912 11.071 11.538 11.13 10.688 10.736 --full-tube 11.745
