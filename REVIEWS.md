@@ -57,3 +57,58 @@ diagram, figures, water and buffer.
 - 2,000 loads on 49 to 1,000 holes, with masses up to the limit. None took over 4 seconds or 65 MB.
 - Odd masses, counts and hole lists; names with `=`, `x`, control codes or invalid UTF-8; options
   that are repeated, misspelled or out of place; `--`; and a full or closed standard output.
+
+## 2027-01-07, a second look, at 157a5c7
+No new bug. The code hasn't changed, so the bug and the gaps above still stand.
+
+### More gaps that could hurt a user, for the owner to decide
+1. **A slip in a named sample can lose a tube, and it still says "Balanced".** Whatever comes before
+   the last `=` passes for the name. The tests allow such names on purpose, and the first line and
+   the table show what was read, so I don't count it as a bug. Each of these exits with 0:
+   - `12 liver=12.5,kidney=9.8`, with a comma as in `--blocked`, is one 9.8 g sample named
+     "liver=12.5,kidney", and gets a 9.8 g dummy. Several lines of `NAME=GRAMS` in one argument, as
+     from `"$(cat samples.txt)"`, are one sample too.
+   - `12 3xliver=12.5` is one tube and not three.
+   - `12 5 5 blocked=7` makes up a 7 g sample, and puts S2 in hole 7. So does
+     `12 -- +RT=5 -RT=5 --blocked=7`, where the name "-RT" is what calls for the `--`.
+2. **On large rotors, allowing more buffer can lose the layout.** This load gets one with
+   `--top-up 0.06`. With 0.07 it's refused, and with 0.5 it's refused even at `--effort 100`, after
+   31 seconds. Nothing says to try less. Without the option, the refusal names no amount.
+
+       rotor 96 $(python3 -c "import random; r = random.Random(1)
+       print(*[r.randint(10000, 12000) / 1000 for _ in range(95)])") --top-up 0.07
+
+   With one hole spare and `--top-up 0.5`, all 20 such loads were refused on each of 60, 72 and 96
+   holes. The ticket and README.md let it miss a layout above 48 holes, and the refusal does say
+   that a search stopped.
+3. **Giving the tube's real limits can lose the layout, even on a small rotor.** This load gets 3
+   dummies. With `--empty-tube 6 --full-tube 20`, which allow those same dummies, it's refused. The
+   refusal rightly suggests a higher effort, and 2 is enough. I saw it on 20 and 24 holes too.
+
+       rotor 18 10.39 10.4 10.44 10.48 10.54 10.55 10.59 10.66 2x11.01 11.05 11.29 11.8 11.88 11.93
+
+Two oddities do no harm to the balance:
+- On 30 holes, one figure can be listed twice, with its mass split between the two lines, as with
+  `30 3 6x4 5 7`. The figures still add up to the tubes.
+- `96 25x5.5 31x5 30x6 8 -b 10,20,31,49` gets figures that share holes, though separate ones, which
+  NOTES.md prefers, need the same one dummy. It finds those at `--effort 100`.
+
+### What I tried
+Except in the runs for time and memory, each random layout's table was checked for its samples, its
+blocked holes and, by trigonometry, its balance. None was wrong, and nothing panicked.
+- 8,000 loads on 6 to 60 holes, each run again with one thing changed: wider dummy limits, a hole
+  unblocked, the blocked holes turned, the samples shuffled, `--top-up` or more effort. The last
+  three never made an answer worse. The first three sometimes cost dummies, and the first two
+  sometimes the layout, but each such refusal that I read showed that a search had stopped early.
+- 32,000 loads of equal tubes on up to 1,000 holes, with one blocked hole or none, against Sivek's
+  theorem. All got the fewest dummies, or were rightly refused.
+- 22,000 nearly full loads of up to four masses, on 24 to 100 holes with up to six blocked, against
+  a model of separate figures. None needed more dummies than the model.
+- 464,000 loads that were built from separate figures, on 18 to 120 holes. None was refused. One, on
+  120 holes, was given dummies, and 75, on 84 holes or more, got figures that share holes.
+- 7,600 weighed loads on 12 to 96 holes, with and without `--top-up`. Where both runs got a layout
+  with as many dummies, the printouts were the same.
+- 1,300 loads on up to 1,000 holes at `--effort 5`. The worst took 7 seconds. The most memory was
+  409 MB, on 840 holes, which is about 80 MB for each unit where README.md says 50.
+- Samples that look like options or lists, options that look like samples, decimal commas, and odd
+  values for `--first`.
