@@ -142,6 +142,71 @@ test "exits with 2 for a mistake in the arguments" with scenarios {
   })
 }
 
+test "refuses a slip in a named sample, and says how to write it" with scenarios {
+  apart = "has =, a comma or a line break in its name. Give each sample as an argument of its own, "
+    + "as in liver=12.5 kidney=9.8, and leave those out of names."
+  count = "has a name that begins like a count. Put the count after the =, as in liver=3x12.5, or "
+    + "begin the name another way, as in PBS10x."
+  option = "has an option's name. For the option, write --blocked and its value, before any lone "
+    + "--. For a sample, choose another name."
+  with_tool(() => {
+    for (arguments, quoted, advice) in [
+      ("12 liver=12.5,kidney=9.8", "liver=12.5,kidney=9.8", apart),
+      ("12 'liver=12.5\nkidney=9.8'", `liver=12.5\x0akidney=9.8`, apart),
+      ("12 3xliver=12.5", "3xliver=12.5", count),
+      ("12 5 5 blocked=7", "blocked=7", option),
+      ("12 5 5 blocked=3,7", "blocked=3,7", option),
+      ("12 -- +RT=5 -RT=5 --blocked=7", "--blocked=7", option),
+    ] {
+      expect run_command(arguments)
+        == CommandResult { exit_code: 2, stderr: "rotor: \"{quoted}\" {advice}\n" }
+    }
+  })
+}
+
+test "keeps names that only come close to a slip" with scenarios {
+  expected = """
+    Balanced: 8 samples and no dummies in a rotor of 8 holes.
+
+              1:S1
+       8:S8          2:S3
+
+
+
+    7:S6        +       3:S5
+
+
+
+       6:S4          4:S7
+              5:S2
+
+    S is a sample, D a dummy and ## a blocked hole. The rest stay empty.
+
+    Hole  Tube     Mass  Contents
+       1  S1    5.000 g  +RT
+       2  S3    6.000 g  b
+       3  S5    7.000 g  PBS10x
+       4  S7    8.000 g  3T3
+       5  S2    5.000 g  -RT
+       6  S4    6.000 g  rat 3
+       7  S6    7.000 g  PBS10x
+       8  S8    8.000 g  unblocked
+
+    Figures:
+      pair of 5.000 g in holes 1, 5
+      pair of 6.000 g in holes 2, 6
+      pair of 7.000 g in holes 3, 7
+      pair of 8.000 g in holes 4, 8
+
+    Check: the polynomial of the masses leaves remainder 0 when it's divided by
+      Phi_8(x) = x^4 + 1
+    """
+  with_tool(() => {
+    expect run_command("8 -- +RT=5 -RT=5 b=6 'rat 3=6' PBS10x=2x7 3T3=8 unblocked=8")
+      == CommandResult { stdout: "{expected}\n" }
+  })
+}
+
 fn cut_off_error(sample: Str) -> CommandResult {
   CommandResult {
     exit_code: 2,
