@@ -1,4 +1,5 @@
 // What the lab asks for. Holes are counted from 0 here, and from 1 wherever a person sees them.
+import ./names { Name }
 
 pub const max_holes = 1000
 
@@ -7,7 +8,7 @@ pub type Mass = Int where 1 <= it <= 1_000_000_000
 
 pub type Grams = Decimal(3)  // How a person reads a Mass. Its units are milligrams.
 
-pub data Sample { name: Text, mass: Mass }
+pub data Sample { name: Name, mass: Mass }
 
 pub data Job {
   is_blocked: List<Bool>,  // One item for each hole.

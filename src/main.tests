@@ -1,5 +1,6 @@
 // These tests run the real main on a simulated machine.
 import random
+import shlex
 import server/scenarios { CommandResult, run_command }
 import ./helpers { all_holes_but, best_topped_up, can_balance, job_of }
 import ./job { Job }
@@ -204,6 +205,56 @@ test "keeps names that only come close to a slip" with scenarios {
   with_tool(() => {
     expect run_command("8 -- +RT=5 -RT=5 b=6 'rat 3=6' PBS10x=2x7 3T3=8 unblocked=8")
       == CommandResult { stdout: "{expected}\n" }
+  })
+}
+
+fn run_named(name: Str) -> CommandResult { run_command(shlex.join(["4", "5", "--", "{name}=3x5"])) }
+
+fn expect_name_refused(name: Str) {
+  run = run_named(name)
+  expect run is CommandResult { exit_code: 2, stdout: "", .. }
+  expect run.stderr.contains("=3x5\" has ")
+}
+
+test "a name is refused just when it could be several samples, a count or an option"
+    with scenarios {
+  set_time_limit(120s)
+  separators = ["=", ",", "\n", "\r", "\u{b}", "\u{c}", "\u{85}", "\u{2028}", "\u{2029}"]
+  pieces = ["", "0", "17", "x", "X", "-", "first", "é", " "]
+  with_tool(() => {
+    for start in pieces {
+      for end in pieces {
+        for separator in separators { expect_name_refused("{start}{separator}{end}") }
+        for middle in pieces {
+          parts = [start, middle, end].filter(piece => piece != "")
+          match parts {
+            ["0" | "17", "x", ..]
+              | ["0" | "17", "0" | "17", "x"]
+              | ["first"]
+              | ["-", "first"]
+              | ["-", "-", "first"] => expect_name_refused(parts.join(""))
+            else => expect run_named(parts.join("")).stdout.starts_with("Balanced: 4 samples")
+          }
+        }
+      }
+    }
+  })
+}
+
+test "no sample can be named after an option that --help lists with a value" with scenarios {
+  with_tool(() => {
+    var listed = 0
+    for line in run_command("--help").stdout.lines() {
+      [.., option, _] = line.trim().cut_text("  ").0.words().list() else continue
+      long_name = option.strip_prefix("--") else continue
+      for dashes in 0..=3 { expect_name_refused("-".repeat(dashes) + long_name) }
+      listed += 1
+    }
+
+    expect listed == OptionKind.all.size
+    for name in ["b", "-b", "help", "--help", "top_up", "First"] {
+      expect run_named(name).exit_code == 0
+    }
   })
 }
 

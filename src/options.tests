@@ -1,14 +1,16 @@
+import ./names { Name }
+
 fn job_from(samples: Str, blocked: List<Text> = []) -> Job {
   Options { holes: 4, samples: samples.words().map(word => "{word}"), blocked }.job()
 }
 
 test "reads masses, counts and names" {
-  expect job_from("12.5 2x0.001 pH=7 x=2x=1000000").samples == [
+  expect job_from("12.5 2x0.001 pH=7 x2x=1000000").samples == [
     Sample { name: "", mass: 12_500 },
     Sample { name: "", mass: 1 },
     Sample { name: "", mass: 1 },
     Sample { name: "pH", mass: 7000 },
-    Sample { name: "x=2x", mass: 1_000_000_000 },
+    Sample { name: "x2x", mass: 1_000_000_000 },
   ]
 }
 
@@ -41,7 +43,7 @@ test "no argument makes it panic" (sample: Text, blocked: Text) {
 }
 
 type Count = Int where 1 <= it <= 5
-type Written = List<(Text, Count, Mass)> where 1 <= it.size <= 20
+type Written = List<(Name, Count, Mass)> where 1 <= it.size <= 20
 
 test "every sample is read in order, with its name and its mass to the milligram" (
   batches: Written,
