@@ -28,6 +28,8 @@
     gaps between them. Blocked holes stay where they are.
 14. Without `--first`, nothing is turned. With it, S1 is in the hole that I chose, unless that turn
     would put a tube in a blocked hole, and then I'm told so.
+15. No sample is placed whose name holds `=`, a comma or a line break, begins with digits and then
+    `x`, or is the long name of an option that takes a value, with or without leading dashes.
 
 ## Other rules that a user would notice
 - Each search has a limit on its steps. One that reaches it counts as failed, and dummies may
@@ -75,6 +77,8 @@
 - A `--first` that isn't one of the rotor's holes exits with 2, even if the load would be refused.
 - An option between HOLES and a sample exits with 2, and the message quotes the first sample that's
   cut off. `--` by itself isn't an option, and `--help` works anywhere before it.
+- In a name, a line break is any of Unicode's: LF, VT, FF, CR, NEL, LS or PS. The rule on names goes
+  by exact spelling, so `10XPBS`, `First` and `top_up` are allowed.
 - More samples than usable holes exits with 1. More than 1,000 is a mistake, and exits with 2.
 - `--empty-tube` can't be above the lightest sample, nor `--full-tube` below the heaviest.
 - A rotor that doesn't fit in 80 columns as a circle, as with more than 36 holes, is drawn in rows.

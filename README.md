@@ -60,6 +60,15 @@ comes after an option that follows `HOLES` is refused. That catches a space for 
 `12 5 5 --blocked 3 7`. It can't catch it before `HOLES`: `-b 3 7 12 5 5` is a rotor of 7 holes,
 with samples of 12, 5 and 5 g.
 
+A sample's name is all that's before its last `=`. So that a slip can't lose a tube or make one up,
+a name is refused if it:
+- holds `=`, a comma or a line break, as in `liver=12.5,kidney=9.8`. Write `liver=12.5 kidney=9.8`.
+- begins with digits and then `x`, as in `3xliver=12.5`. Write `liver=3x12.5`.
+- is exactly the long name of an option that takes a value, with or without leading dashes, even
+  after `--`, as in `blocked=7`. Write `--blocked 7`, before any `--`.
+
+That also refuses honest names, such as `10xPBS`. Write those another way, such as `PBS10x`.
+
 It exits with 0 for a balanced layout, 1 if it found none, and 2 for a mistake in the arguments.
 If its output can't be written, it exits with 101, or with 141 for a closed pipe.
 
@@ -124,6 +133,8 @@ finds no layout, whether it finished or stopped at its limit.
 - Every search gets your load, and 20 million steps for each unit of `--effort`.
 - Before any search, it looks for an option between `HOLES` and a sample, and finds one just when
   there is one. That it then refuses the command is only tested.
+- Each sample's name has passed the check for slips. That this picks out just the names listed above
+  is only tested.
 - Once the arguments are accepted, it exits with 0 if it has a layout, and with 1 if it hasn't.
 
 Telling options from samples, and reading the masses, counts and names, are only tested.

@@ -1,6 +1,7 @@
 // The command line, and how it becomes a job.
 import cli
 import ./job { Job, Mass, Sample, max_holes }
+import ./names { Slip }
 
 const max_effort = 100
 
@@ -155,12 +156,25 @@ pub fn Options.job(self) -> Job {
 // Reads [NAME=][COUNTx]GRAMS.
 fn parse_batch(text: Str) -> Batch {
   (name, amount) = split_prefix(text, '=', "")
+  if names.slip_in(name) is some(slip) { fail BadInput { message: "\"{text}\" {slip_text(slip)}" } }
+
   (digits, mass) = split_prefix(amount, 'x', "1")
   if digits.parse_digits(10) is some(count) and count >= 1 {
     return Batch { sample: Sample { name, mass: parse_mass(mass) }, count }
   }
 
   fail BadInput { message: "\"{text}\" isn't a sample, such as 12.5, 4x12.5 or liver=12.5" }
+}
+
+fn slip_text(slip: Slip) -> Text {
+  match slip {
+    :several_samples => "has =, a comma or a line break in its name. Give each sample as an "
+      + "argument of its own, as in liver=12.5 kidney=9.8, and leave those out of names."
+    :count => "has a name that begins like a count. Put the count after the =, as in "
+      + "liver=3x12.5, or begin the name another way, as in PBS10x."
+    :option(long_name) => "has an option's name. For the option, write --{long_name} and its "
+      + "value, before any lone --. For a sample, choose another name."
+  }
 }
 
 fn split_prefix(text: Str, separator: u8, fallback: Str) -> (Str, Str) {
