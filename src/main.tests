@@ -724,6 +724,34 @@ test "the top-up that a refusal names gives a layout, and trying everything find
   })
 }
 
+test "allowing more buffer keeps the layout of a nearly full rotor of 96 holes" with scenarios {
+  set_time_limit(120s)
+  masses: List<Int> = [
+    10_275, 11_165, 11_735, 11_643, 11_564, 10_129, 10_522, 10_241, 11_014, 11_558, 10_920, 10_967,
+    11_334, 10_777, 11_615, 10_429, 10_192, 10_999, 10_058, 11_829, 11_711, 10_798, 10_886, 11_244,
+    11_561, 11_571, 10_004, 11_425, 10_912, 10_545, 11_477, 11_642, 10_468, 11_210, 11_935, 10_209,
+    11_846, 10_650, 10_062, 10_045, 10_052, 11_330, 11_108, 10_018, 11_923, 11_804, 10_780, 11_405,
+    10_443, 11_984, 10_864, 11_486, 10_059, 11_080, 10_454, 11_564, 10_896, 11_923, 11_015, 11_132,
+    10_477, 10_707, 10_472, 11_386, 10_448, 11_558, 10_941, 11_950, 10_593, 11_897, 10_044, 10_852,
+    11_715, 11_876, 11_139, 11_888, 11_315, 10_204, 10_380, 11_288, 11_482, 11_761, 10_607, 10_247,
+    11_521, 10_681, 11_834, 11_477, 11_993, 11_456, 11_025, 11_917, 11_980, 10_864, 11_039,
+  ]
+
+  with_tool(() => {
+    for top_up in [70, 500] {
+      request = Request { holes: 96, masses, top_up }
+      run = run_command(request.arguments())
+      expect run.exit_code == 0
+      expect request.cost_of(run.stdout) == (1, 825)
+      request.expect_answered_by(run.stdout)
+    }
+
+    refused = run_command(Request { holes: 96, masses }.arguments())
+    expect refused is CommandResult { exit_code: 1, stdout: "", .. }
+    expect refused.stderr.ends_with(" It balances with --top-up 0.049.\n")
+  })
+}
+
 test "--first turns a layout with top-ups, and each sample keeps its buffer" with scenarios {
   expected = """
     Balanced: 6 samples and no dummies in a rotor of 8 holes.
