@@ -54,6 +54,9 @@ type Splitter {
 }
 
 pub fn search(job: Job, max_top_up: Mass, max_dummies: Size, steps: Size) -> Outcome {
+  // On up to 100 holes it never gives up, whatever the load and however much buffer is allowed.
+  claim if job.holes() <= 100 { result.is_finished }
+
   order = List.filled_by(job.samples.size, at => at).sorted_by(at => job.samples[at].mass)
   var splitter = Splitter {
     is_blocked: job.is_blocked,

@@ -58,9 +58,9 @@ test "finds the fewest dummies and then the least buffer that trying everything 
 }
 
 // Clusters of three ask for more triangles than fit beside the pairs, which is slow to find out.
-test "on up to 48 holes it finishes at the default effort, however full or blocked the rotor is" {
+test "on up to 100 holes it finishes, and more buffer never hurts, however full or blocked it is" {
   set_time_limit(120s)
-  holes = each(2..=48)
+  holes = each(2..=100)
   var rng = random.new(holes)
   for triples in 0..=holes / 3 {
     blocked = List.filled_by(rng.below(2) * rng.below(holes / 4 + 1), _ => rng.below(holes))
@@ -70,7 +70,11 @@ test "on up to 48 holes it finishes at the default effort, however full or block
       1 + 1000 * cluster + rng.below(10)
     })
 
-    _ = cost_of(job_of(holes, masses, blocked), 1_000_000)
+    costs = [9, 1009, 1_000_000].map(most => cost_of(job_of(holes, masses, blocked), most))
+    for at in 1..costs.size {
+      with_less = costs[at - 1] else continue
+      expect costs[at] is some(with_more) and with_more <= with_less
+    }
   }
 }
 
