@@ -1,6 +1,7 @@
 // Finds room for figures so that none has a blocked hole, and no two share a hole.
 import ./budget { Budget }
 import ./figures { corners }
+import ./room { Room }
 
 // How many figures are wanted with this prime number of sides.
 pub data Demand { sides: Int, count: Int }
@@ -17,6 +18,35 @@ pub fn pack(is_blocked: [Bool], demands: [Demand], edit budget: Budget) -> List<
   var packer = Packer { demands, is_taken: is_blocked, starts: demands.map(_ => List<Int>()) }
   last = demands.size - 1
   if packer.place(last, packer.free_starts(last), edit budget) { packer.starts } else { none }
+}
+
+// Gives the same answer as `pack`, for demands that are known to fit. It only places a figure that
+// leaves room for the rest, and so never goes back. The rotor has to be small enough for a Room.
+pub fn pack_directly(is_blocked: [Bool], demands: [Demand]) -> List<List<Int>> {
+  var packer = Packer { demands, is_taken: is_blocked, starts: demands.map(_ => List<Int>()) }
+  for level, demand in reverse demands {
+    var candidates = packer.free_starts(level)
+    for _ in 0..demand.count {
+      ranked = packer.least_harmful_first(level, candidates)
+      candidates = ranked[packer.place_one(level, ranked) + 1..]
+    }
+  }
+
+  packer.starts
+}
+
+// Places the first candidate that leaves room for the rest, and returns its position.
+fn Packer.place_one(edit self, level: Int, candidates: [Int]) -> Int {
+  for at, start in candidates {
+    @mark(level, start, true)
+    @starts[level].push(start)
+    rest = List.filled_by(level + 1, other => @demands[other].count - @starts[other].size)
+    if Room(@is_taken, @demands[..level + 1].map(demand => demand.sides)).fits(rest) { return at }
+    _ = @starts[level].pop()
+    @mark(level, start, false)
+  }
+
+  panic("the figures are known to fit")
 }
 
 // Places the rest of this level's figures among the candidates, and then all the smaller figures.

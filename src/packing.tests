@@ -62,3 +62,30 @@ test "finds room just when trying everything does" {
     }
   }
 }
+
+test "on up to 100 holes, a Room and packing directly give the very answer that the search does" {
+  set_time_limit(120s)
+  holes = each(2..=100)
+  sides = primes.dividing(holes)
+  var rng = random.new(holes), compared = 0
+  for _ in 0..4 {
+    blocked = List.filled_by(rng.below(holes / 4 + 1), _ => rng.below(holes))
+    is_blocked = List.filled_by(holes, hole => blocked.has(hole))
+    room = Room(is_blocked, sides)
+
+    // The demands grow until they're at the edge of what fits.
+    var demands = sides.map(count => Demand { sides: count, count: 0 })
+    for _ in 0..40 {
+      level = rng.below(sides.size)
+      demands[level].count += 1
+      counts = demands.map(demand => demand.count)
+      direct = if room.fits(counts) { some(pack_directly(is_blocked, demands)) } else { none }
+      if direct is none { demands[level].count -= 1 }
+      searched = packed(holes, counts, blocked) catch _ { continue }
+      expect direct == searched
+      compared += 1
+    }
+  }
+
+  expect compared >= 100  // The search runs out of steps on some of the 160.
+}
