@@ -30,11 +30,13 @@
     would put a tube in a blocked hole, and then I'm told so.
 15. No sample is placed whose name holds `=`, a comma or a line break, begins with digits and then
     `x`, or is the long name of an option that takes a value, with or without leading dashes.
+16. On up to 100 holes, a larger `--top-up` never costs me a layout or adds a dummy.
 
 ## Other rules that a user would notice
 - Each search has a limit on its steps. One that reaches it counts as failed, and dummies may
   follow. The output then says that the search stopped early, or suggests a higher `--effort`, and
-  never takes it as proof that no layout exists. Memory has no cap, and grows with the steps.
+  never takes it as proof that no layout exists. Memory has no cap, and grows with the steps. The one
+  exception is the search with top-ups on up to 100 holes, which runs to its end at any effort.
 - Given enough steps, it finds a layout with dummies whenever there is one, and with the fewest,
   unless the hole count has two odd prime factors. There it doesn't solve for the dummies' masses,
   and README.md has to give that limit.

@@ -96,9 +96,10 @@ If you don't know how much to allow, leave the option out. Where `--top-up`, or 
 get a layout, the refusal ends with the least that would do, as in "It balances with --top-up
 0.200."
 
-On up to 48 holes, it finds the best layout with top-ups, and that least amount, at the default
-effort. On larger rotors those searches may stop at their limit. Then it may miss a layout, name
-more than the least amount, or name none.
+On up to 100 holes, it finds the best layout with top-ups, and that least amount, at any effort and
+whichever holes are blocked. So a larger `--top-up` never costs you a layout or adds a dummy. On
+larger rotors those searches may stop at their limit. Then it may miss a layout, name more than the
+least amount, or name none, and allowing less buffer may help.
 
 ## Choosing the first hole
 With `--first`, it finds the same layout as without, and then turns it clockwise until S1 is in that
@@ -130,7 +131,8 @@ finds no layout, whether it finished or stopped at its limit.
 **Proved of your arguments**
 - The rotor has the holes that you gave, and just those that you listed are blocked.
 - A dummy's limits are the ones that you gave, or else your lightest and heaviest sample.
-- Every search gets your load, and 20 million steps for each unit of `--effort`.
+- Every search gets your load, and 20 million steps for each unit of `--effort`. But on up to 100
+  holes, the search with top-ups has no limit, and never stops early.
 - Before any search, it looks for an option between `HOLES` and a sample, and finds one just when
   there is one. That it then refuses the command is only tested.
 - Each sample's name has passed the check for slips. That this picks out just the names listed above
@@ -190,10 +192,11 @@ the run would end in a panic.
   tubes, on ten rotors of 6 to 24 holes, and a search that finishes may need no more than were lost.
 - That the layout with top-ups is the best, has separate figures in the right order, and only
   replaces another if it saves a dummy, and that a refusal names the least top-up.
-  - The search is compared with trying everything, for up to six samples on every rotor of up to 48
+  - The search is compared with trying everything, for up to six samples on every rotor of up to 100
     holes. The whole command is too, for up to seven samples on up to 15 holes.
-  - test/top_ups.py compares it with a slower model, on nearly full rotors of 24 to 48 holes.
-  - It has to finish at the default effort on hard loads, on every rotor of up to 48 holes.
+  - test/top_ups.py compares it with a slower model, on nearly full rotors of 24 to 100 holes.
+  - On hard loads, on every rotor of up to 100 holes, allowing more buffer mustn't cost a layout or
+    add a dummy.
 - All that's printed. The tests read the diagram, the table and the figures back, and check them
   against each other and the arguments. With `--first`, they're compared with the printout without
   it, renumbered.

@@ -12,6 +12,11 @@ pub fn job_of(holes: Size, masses: [Int], blocked: [Int] = []) -> Job {
   }
 }
 
+// The same job on a rotor with `times` as many holes, where all the new ones are blocked.
+pub fn enlarged(job: Job, times: Size) -> Job {
+  Job { ..job, is_blocked: job.is_blocked.flat_map(own => [own] + List.filled(times - 1, true)) }
+}
+
 // Adds up the pulls by trigonometry, which shares nothing with the program's polynomials.
 pub fn pulls_cancel(masses: [Int]) -> Bool {
   var x = 0.0, y = 0.0

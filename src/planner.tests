@@ -1,6 +1,6 @@
 import random
 import ./figures { corners }
-import ./helpers { all_holes_but, best_topped_up, can_balance, job_of, pulls_cancel }
+import ./helpers { all_holes_but, best_topped_up, can_balance, enlarged, job_of, pulls_cancel }
 import ./job { max_holes }
 
 const enough_steps = 10_000_000
@@ -42,7 +42,7 @@ test "refuses what can't be loaded" {
 test "a search that's cut short never rules a layout out" {
   for steps in 0..200 {
     setback = plan(job_of(6, [8, 5, 3, 3]), steps).setback catch refusal {
-      expect refusal == :no_layout(:stopped_early, false, none)
+      expect refusal == :no_layout(:stopped_early, false, some(1))
       continue
     }
 
@@ -328,9 +328,10 @@ test "gives the same plan with top-ups unless they save a dummy, and then the be
 
 test "top-ups never cost a layout or add a dummy, wherever the searches are cut short" {
   var rng = random.new(5)
+  times = each(1, 32)  // Only above 100 holes can the search with top-ups be cut short.
   for holes in [6, 10, 12, 30] {
     for _ in 0..300 {
-      job = random_small_job(holes, edit rng)
+      job = enlarged(random_small_job(holes, edit rng), times)
       steps = rng.below(3000)
       without = plan(job, steps) catch _ { continue }
       allowed = plan(job, steps, 1 + rng.below(8))
@@ -349,19 +350,22 @@ test "keeps a layout as weighed that only the search with dummies found" {
 }
 
 test "never takes an early stop of a search with top-ups as proof" {
-  expect plan(job_of(4, [10, 14]), 40).setback == :ruled_out
-  expect plan(job_of(4, [10, 14]), 40, 4).setback == :stopped_early
-  expect plan(job_of(4, [10, 14, 20]), 40) fails :no_layout(:ruled_out, true, none)
-  expect plan(job_of(4, [10, 14, 20]), 40, 4) fails :no_layout(:ruled_out, false, none)
-  expect plan(job_of(4, [10, 14, 20, 21]), 40, 4) fails :no_layout(:stopped_early, false, none)
+  [two, three, four] = [2, 3, 4].map(count => enlarged(job_of(4, [10, 14, 20, 21][..count]), 32))
+    else panic("there are three jobs")
+  expect plan(two, 150).setback == :ruled_out
+  expect plan(two, 150, 4).setback == :stopped_early
+  expect plan(three, 150) fails :no_layout(:ruled_out, true, none)
+  expect plan(three, 150, 4) fails :no_layout(:ruled_out, false, none)
+  expect plan(four, 150, 4) fails :no_layout(:stopped_early, false, none)
 }
 
 test "a top-up that it names gives a layout, wherever the searches are cut short" {
   var rng = random.new(6), named = 0
+  (times, max_steps) = each((1, 1500), (32, 6000))
   for holes in [4, 6, 10, 12, 30] {
     for _ in 0..300 {
-      job = random_small_job(holes, edit rng)
-      steps = rng.below(1500)
+      job = enlarged(random_small_job(holes, edit rng), times)
+      steps = rng.below(max_steps)
       given = Mass.of(rng.below(3))
       _ = plan(job, steps, given) catch refusal {
         :no_layout(_, _, some(amount)) = refusal else continue

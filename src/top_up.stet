@@ -10,6 +10,11 @@ import ./figures { Figure }
 import ./job { Job, Mass }
 import ./packing { Demand }
 import ./primes
+import ./room { Room }
+
+// On up to this many holes, a Room says what fits, and the states are few enough to visit them all.
+// So there the search has no limit on its steps.
+const max_small_rotor = 100
 
 // A draft takes far more time and memory than a step of the other searches does.
 const steps_per_draft = 50
@@ -41,6 +46,8 @@ data Draft { state: State, last: Run?, cost: Cost, rank: Rank }
 data Rank { least_cost: Cost, runs_behind: Int, level: Int }
 Rank is Ordered
 
+type Rotor = small(Room) | large(Budget)
+
 type Splitter {
   is_blocked: [Bool],
   sides: List<Int>,
@@ -50,7 +57,7 @@ type Splitter {
   max_dummies: Int,
   last_runs: Map<State, Run?> = Map(),  // How the cheapest draft to reach each state got there.
   misfits: List<List<Int>> = [],        // Counts that don't fit, so that no higher ones do.
-  budget: Budget,
+  rotor: Rotor,
 }
 
 pub fn search(job: Job, max_top_up: Mass, max_dummies: Size, steps: Size) -> Outcome {
@@ -58,14 +65,19 @@ pub fn search(job: Job, max_top_up: Mass, max_dummies: Size, steps: Size) -> Out
   claim if job.holes() <= 100 { result.is_finished }
 
   order = List.filled_by(job.samples.size, at => at).sorted_by(at => job.samples[at].mass)
+  sides = primes.dividing(job.holes())
   var splitter = Splitter {
     is_blocked: job.is_blocked,
-    sides: primes.dividing(job.holes()),
+    sides,
     masses: order.map(at => Int(job.samples[at].mass)),
     order,
     max_top_up,
     max_dummies: min(max_dummies, job.usable_holes() - job.samples.size),
-    budget: Budget(steps),
+    rotor: if job.holes() <= max_small_rotor {
+      :small(Room(job.is_blocked, sides))
+    } else {
+      :large(Budget(steps))
+    },
   }
 
   best = splitter.find_best() catch _ { return Outcome { best: none, is_finished: false } }
@@ -97,10 +109,14 @@ fn Splitter.find_best(edit self) -> Proposal? {
     for run in @runs_from(draft.state.placed) {
       least_cost = draft.cost.plus(run.cost).plus(least_from[run.end])
       if least_cost.dummies > @max_dummies { continue }
-      @budget.spend(steps_per_draft)
+      @spend(steps_per_draft)
       drafts.push(draft.with_run(run, least_cost), goes_first)
     }
   }
+}
+
+fn Splitter.spend(edit self, steps: Size) {
+  if edit @rotor is :large(budget) { budget.spend(steps) }
 }
 
 fn goes_first(a: Draft, b: Draft) -> Bool { a.rank < b.rank }
@@ -144,15 +160,12 @@ fn Splitter.runs_from(edit self, first: Int) -> List<Run> {
     }
   }
 
-  @budget.spend(runs.size)
+  @spend(runs.size)
   runs
 }
 
-// This keeps rotors of up to 48 holes within the default steps. Since the fewest dummies are tried
-// first, each count of the larger figures is packed at most once. So at worst, on 48 holes, packing
-// goes through each set of the 16 triangles, in under 16 million steps.
 fn Splitter.is_known_misfit(edit self, counts: [Int]) -> Bool {
-  @budget.spend(@misfits.size)
+  @spend(@misfits.size)
   @misfits.any(misfit => is_within(misfit, counts))
 }
 
@@ -166,8 +179,7 @@ fn is_within(lower: [Int], counts: [Int]) -> Bool {
 
 // Finds holes for a whole split. Of two figures of one level, the lighter gets the lower start.
 fn Splitter.place(edit self, whole: State) -> Proposal? {
-  demands = List.filled_by(@sides.size, at => Demand { sides: @sides[at], count: whole.counts[at] })
-  starts = (try packing.pack(@is_blocked, demands, edit @budget)).map(found => found.sorted())
+  starts = (try @pack(whole.counts)).map(found => found.sorted())
   var state = whole, figures = List<Figure>(), buffers = List.filled(@masses.size, 0)
   while @last_runs[state] is some(run) {
     state.placed = run.first
@@ -179,4 +191,13 @@ fn Splitter.place(edit self, whole: State) -> Proposal? {
   }
 
   Proposal { figures, buffers }
+}
+
+fn Splitter.pack(edit self, counts: [Int]) -> List<List<Int>>? {
+  demands = List.filled_by(@sides.size, at => Demand { sides: @sides[at], count: counts[at] })
+  match edit @rotor {
+    :small(room) if room.fits(counts) => packing.pack_directly(@is_blocked, demands)
+    :small(_) => none
+    :large(budget) => packing.pack(@is_blocked, demands, edit budget)
+  }
 }

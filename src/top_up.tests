@@ -1,5 +1,5 @@
 import random
-import ./helpers { best_topped_up, job_of }
+import ./helpers { best_topped_up, enlarged, job_of }
 import ./layout
 
 const default_steps = 20_000_000
@@ -35,16 +35,16 @@ test "takes a dearer split if the cheapest doesn't fit" {
 }
 
 test "a search that's cut short at any step says so" {
-  job = job_of(6, [10, 11, 20, 21, 22])
+  job = enlarged(job_of(6, [10, 11, 20, 21, 22]), 18)
   full = search(job, 99, 1, default_steps)
   stopped = Outcome { best: none, is_finished: false }
-  for steps in 0..2000 { expect [stopped, full].has(search(job, 99, 1, steps)) }
-  expect search(job, 99, 1, 0) == stopped and search(job, 99, 1, 1999) == full
+  for steps in 0..4000 { expect [stopped, full].has(search(job, 99, 1, steps)) }
+  expect search(job, 99, 1, 0) == stopped and search(job, 99, 1, 3999) == full
 }
 
 test "finds the fewest dummies and then the least buffer that trying everything does" {
   set_time_limit(120s)
-  holes = each(2..=48)
+  holes = each(2..=100)
   var rng = random.new(holes)
   for _ in 0..40 {
     spread = [3, 12, 100][rng.below(3)]

@@ -1,5 +1,5 @@
 #!/usr/bin/env python3
-"""Runs the built program with --top-up on nearly full rotors. On up to 48 holes, its answers are
+"""Runs the built program with --top-up on nearly full rotors. On up to 100 holes, its answers are
 compared with a model that tabulates every split of the sorted samples, and every mix of figures
 that fits. Smaller loads are compared with trying everything in src/top_up.tests."""
 import cmath
@@ -64,15 +64,17 @@ def mixes_that_fit(holes, blocked):
 
 def best_layout(holes, masses, mixes, top_up):
     primes, masses = primes_of(holes), sorted(masses)
+    tubes = {mix: sum(map(math.prod, zip(mix, primes))) for mix in mixes}
+    room_for_dummies = max(tubes.values()) - len(masses)
     buffers = [{(0,) * len(primes): 0}] + [{} for _ in masses]
     for first, (level, sides) in itertools.product(range(len(masses)), enumerate(primes)):
         for end in range(first + 1, min(first + sides, len(masses)) + 1):
             added = [masses[end - 1] - mass for mass in masses[first:end]]
             for mix, buffer in buffers[first].items() if max(added) <= top_up else ():
                 more = mix[:level] + (mix[level] + 1,) + mix[level + 1:]
-                if more in mixes:
+                if more in mixes and tubes[more] - end <= room_for_dummies:
                     buffers[end][more] = min(buffers[end].get(more, math.inf), buffer + sum(added))
-    return min(((sum(map(math.prod, zip(mix, primes))) - len(masses), buffer)
+    return min(((tubes[mix] - len(masses), buffer)
                 for mix, buffer in buffers[-1].items()), default=None)
 
 
@@ -88,11 +90,8 @@ def clustered(count, sizes):
     return rng.sample(masses[:count], count)
 
 
-def check_against_model(holes):
-    blocked = rng.sample(range(holes), rng.choice([0, 1, 2, holes // 6]))
-    masses = clustered(holes - len(blocked) - rng.randint(0, 4), primes_of(holes))
+def check_against_model(holes, masses, blocked, top_up):
     mixes = mixes_that_fit(holes, blocked)
-    top_up = rng.choice([60, 2000, 80_000])
     case = (holes, masses, blocked, top_up)
     best, answer = best_layout(holes, masses, mixes, top_up), run(*case)
     if isinstance(answer, tuple):
@@ -105,9 +104,15 @@ def check_against_model(holes):
         assert best_layout(holes, masses, mixes, math.inf) is None, case
 
 
-for holes in [24, 30, 32, 36, 40, 42, 45, 48, 48]:
+for holes in [24, 30, 32, 36, 40, 42, 45, 48, 48, 60, 70, 72, 84, 90, 96, 99, 100]:
     for _ in range(3):
-        check_against_model(holes)
+        blocked = rng.sample(range(holes), rng.choice([0, 1, 2, holes // 6]))
+        masses = clustered(holes - len(blocked) - rng.randint(0, 4), primes_of(holes))
+        check_against_model(holes, masses, blocked, rng.choice([60, 2000, 80_000]))
+
+# With one hole spare, the cheapest splits seldom fit.
+for holes, top_up in itertools.product([60, 72, 96], [0, 500]):
+    check_against_model(holes, [rng.randint(10_000, 12_000) for _ in range(holes - 1)], [], top_up)
 
 heaviest = rng.sample(range(1, 1_000_000_001), 1000)
 assert run(1000, heaviest, [], 1_000_000_000)[0] == 0
