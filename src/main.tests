@@ -412,6 +412,29 @@ test "names each figure by its corners, and lists them all, with dummies or with
   })
 }
 
+test "the tube's own limits cost no layout and add no dummy, and it says what water to add"
+    with scenarios {
+  set_time_limit(120s)
+  (holes, centigrams, dummies) = each(
+    (18, "1039 1040 1044 1048 1054 1055 1059 1066 1101 1101 1105 1129 1180 1188 1193", 3),
+    (
+      30,
+      "1005 1010 1019 1029 1031 1033 1034 1035 1043 1058 1074 1105 1115 1123 1136 1138 1161 1167 "
+        + "1167 1173 1176 1187",
+      5,
+    ),
+  )
+
+  masses = centigrams.words().map(word => 10 * (word.to_int() else panic("not a number")))
+  request = Request { holes, masses, empty_tube: 6000, full_tube: 20_000 }
+  with_tool(() => {
+    run = run_command(request.arguments())
+    expect run.exit_code == 0
+    expect request.cost_of(run.stdout).0 <= dummies
+    request.expect_answered_by(run.stdout)
+  })
+}
+
 type Holes = Int where 2 <= it <= 22
 type SmallMass = Int where 1 <= it <= 6
 type Masses = List<SmallMass> where 1 <= it.size <= 4
