@@ -152,6 +152,26 @@ pub proof fn top_ups_never_cost_a_layout_or_add_a_dummy(job: Job, steps: Size, m
   }
 }
 
+// `plain` has the dummy limits that you get by giving neither, and `limited` has any others.
+pub proof fn limits_never_cost_a_layout_or_add_a_dummy(
+  plain: Job,
+  limited: Job,
+  steps: Size,
+  max_top_up: Mass?,
+) {
+  require limited.is_blocked == plain.is_blocked and limited.samples == plain.samples
+  require plain.samples.map(sample => sample.mass).min() == plain.lightest_dummy
+  require plain.samples.map(sample => sample.mass).max() == plain.heaviest_dummy
+  claim if plan(limited, steps, max_top_up) fails _ {
+    not (plan(plain, steps, max_top_up) returns _)
+  }
+
+  claim if plan(plain, steps, max_top_up) returns without
+      and plan(limited, steps, max_top_up) returns given {
+    given.layout.dummy_count() <= without.layout.dummy_count()
+  }
+}
+
 pub proof fn a_named_top_up_gives_a_layout(job: Job, steps: Size, given: Mass?) {
   claim if plan(job, steps, given) fails Refusal.no_layout(_, _, some(amount)) {
     not (plan(job, steps, amount) fails _)

@@ -341,6 +341,26 @@ test "top-ups never cost a layout or add a dummy, wherever the searches are cut 
   }
 }
 
+test "dummy limits never cost a layout, a dummy or buffer, wherever the searches are cut short" {
+  set_time_limit(120s)
+  (holes, times) = each((6, 1), (10, 1), (12, 1), (18, 1), (30, 1), (12, 9))
+  var rng = random.new(holes)
+  for _ in 0..2000 {
+    job = enlarged(random_small_job(holes, edit rng), times)
+    limited = Job {
+      ..job,
+      lightest_dummy: 1 + rng.below(job.lightest_dummy),
+      heaviest_dummy: job.heaviest_dummy + rng.below(2) * 20,
+    }
+
+    steps = rng.below([100, 3000][rng.below(2)])
+    max_top_up = Mass.of(rng.below(3))
+    without = plan(job, steps, max_top_up) catch _ { continue }
+    given = plan(limited, steps, max_top_up)
+    expect cost_of(given) <= cost_of(without) and given.layout.job == limited
+  }
+}
+
 test "keeps a layout as weighed that only the search with dummies found" {
   job = job_of(10, [11, 7, 5, 10, 8, 9, 9, 3, 12, 6])
   steps = 1453
