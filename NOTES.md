@@ -31,6 +31,8 @@
 15. No sample is placed whose name holds `=`, a comma or a line break, begins with digits and then
     `x`, or is the long name of an option that takes a value, with or without leading dashes.
 16. On up to 100 holes, a larger `--top-up` never costs me a layout or adds a dummy.
+17. Giving `--empty-tube`, `--full-tube` or both never costs me a layout or adds a dummy, compared
+    with giving neither.
 
 ## Other rules that a user would notice
 - Each search has a limit on its steps. One that reaches it counts as failed, and dummies may
@@ -44,6 +46,9 @@
   and 3 g balance on six holes, as a 5 g pair laid over a 3 g triangle.
 - A dummy is no lighter than the lightest sample and no heavier than the heaviest, unless I give the
   tube's own limits.
+- If I give those limits, I get the layout that's found with them, unless the one that's found
+  without them has fewer dummies, or as many and less buffer. A refusal tells of the searches with
+  my limits.
 - A rotor has 2 to 1,000 holes, and a mass is from 0.001 to 1,000,000 g.
 - Masses are taken as exact. There's no tolerance, and one that's finer than a milligram is refused,
   not rounded.

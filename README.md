@@ -69,6 +69,9 @@ a name is refused if it:
 
 That also refuses honest names, such as `10xPBS`. Write those another way, such as `PBS10x`.
 
+Giving `--empty-tube` or `--full-tube` never costs you a layout or adds a dummy, compared with
+giving neither. It searches both with your limits and without, so it can take as long as both runs.
+
 It exits with 0 for a balanced layout, 1 if it found none, and 2 for a mistake in the arguments.
 If its output can't be written, it exits with 101, or with 141 for a closed pipe.
 
@@ -149,6 +152,7 @@ Telling options from samples, and reading the masses, counts and names, are only
   polynomial for the rotor is only tested.
 - You only get buffer or dummies after the search with the samples as weighed has failed. With
   `--top-up`, you only get dummies after the search with top-ups alone has failed too.
+- With `--empty-tube`, `--full-tube` or both, it has no more dummies than with neither.
 - Without `--first`, nothing is turned. With it, S1 ends up in that hole, and every tube moves on by
   the same number of holes, with its mass and its buffer. But if that would put a tube in a blocked
   hole, nothing moves.
@@ -157,6 +161,8 @@ Telling options from samples, and reading the masses, counts and names, are only
 - Samples that fit in the usable holes are only refused after every search has failed: as weighed,
   with as many dummies as could fit, and with any top-ups that you allowed.
 - A load that gets a layout without `--top-up` is never refused with it.
+- A load that gets a layout with neither dummy limit is never refused with one or both, so long as
+  your samples are within them.
 - If it names a top-up, that's more than you gave, and the same load isn't refused with it. That
   it's the least, and that one is named at all, are only tested.
 - It only picks dummy limits to suggest that you left out, and none unless a dummy could fit.

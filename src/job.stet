@@ -27,3 +27,11 @@ pub fn Job.usable_holes(self) -> Size { @is_blocked.count(is_blocked => not is_b
 pub fn Job.no_buffers(self) -> List<Int> { List.filled(@samples.size, 0) }
 
 pub fn Job.can_fill_dummy(self, mass: Int) -> Bool { @lightest_dummy <= mass <= @heaviest_dummy }
+
+// The job that you'd get without --empty-tube and --full-tube.
+pub fn Job.with_default_limits(self) -> Job {
+  masses = @samples.map(sample => sample.mass)
+  lightest_dummy = masses.min() else return self
+  heaviest_dummy = masses.max() else return self
+  Job { ..self, lightest_dummy, heaviest_dummy }
+}

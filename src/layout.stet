@@ -186,6 +186,14 @@ fn seat(samples: [Mass], masses: [Int]) -> List<Slot> {
 
 pub fn Layout.dummy_count(self) -> Size { @slots.count(slot => slot is :dummy(_)) }
 
+// The same layout, for a job that only differs by allowing more masses for a dummy.
+pub fn Layout.widened(self, job: Job) -> Layout {
+  require job.is_blocked == @job.is_blocked and job.samples == @job.samples
+  require job.lightest_dummy <= @job.lightest_dummy and @job.heaviest_dummy <= job.heaviest_dummy
+
+  Layout { ..self, job }
+}
+
 // Whether every hole's tube, or its lack of one, has moved on by `turn` holes.
 pub spec fn is_turned(before: Layout, turn: Int, after: Layout) -> Bool {
   after.slots.size == before.slots.size and every from, slot in before.slots {

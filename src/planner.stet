@@ -33,7 +33,49 @@ spec fn has_found_nothing() -> Bool {
 }
 
 // `steps` is the limit for each search, and `max_top_up` the most buffer that a sample may get.
+//
+// Wider dummy limits give a search more to try, so it may run out of steps sooner. Any dummy within
+// the default limits is within the wider ones too, so this tries both, and takes the better plan.
 pub fn plan(job: Job, steps: Size, max_top_up: Mass? = none) -> Plan {
+  claim if succeeds { result.layout.job == job }
+
+  // Its answer is one attempt's, so all that's claimed of those holds for it too.
+  claim if succeeds {
+    any attempt(tried, limit, allowed) returned made {
+      tried.is_blocked == job.is_blocked
+        and tried.samples == job.samples
+        and limit == steps
+        and allowed == max_top_up
+        and result.layout.slots == made.layout.slots
+        and result.layout.buffers == made.layout.buffers
+        and result.setback == made.setback
+    }
+  }
+
+  claim if fails Refusal(refusal) { attempt(job, steps, max_top_up) failed refusal }
+  claim (fails Refusal.too_many_samples) == (job.samples.size > job.is_blocked.count_of(false))
+
+  plain = job.with_default_limits()
+  if plain == job { return attempt(job, steps, max_top_up) }
+
+  first = attempt(job, steps, max_top_up) catch refusal {
+    second = attempt(plain, steps, max_top_up) catch _ { fail refusal }
+    return second.widened(job)
+  }
+
+  is_unbeatable = first.cost() == (0, 0) or (first.cost().0 == 0 and first.setback == :ruled_out)
+  if is_unbeatable { return first }
+
+  second = attempt(plain, steps, max_top_up) catch _ { return first }
+  if second.cost() < first.cost() { second.widened(job) } else { first }
+}
+
+fn Plan.cost(self) -> (Int, Int) { (@layout.dummy_count(), @layout.buffers.sum()) }
+
+fn Plan.widened(self, job: Job) -> Plan { Plan { ..self, layout: @layout.widened(job) } }
+
+// Runs the searches with just this job's dummy limits.
+fn attempt(job: Job, steps: Size, max_top_up: Mass?) -> Plan {
   claim if succeeds { result.layout.job == job }
   claim if succeeds {
     every buffer in result.layout.buffers { buffer <= (max_top_up else 0) }
