@@ -109,6 +109,18 @@ test "doesn't advise a dummy limit that was given, or any if there's no hole for
   })
 }
 
+test "a full rotor whose samples are ruled out isn't advised more effort" with scenarios {
+  load = "24 10.13 10.64 10.42 10.45 11.34 10.3 10.53 11.34 11.48 10.22 10.6 11.08 10.76 10.34 "
+    + "10.83 11.13 11.82 10.15 11.86 10.68 10.51 11.52 11.42 10.4"
+  with_tool(() => {
+    for options in ["", " --effort 100", " --top-up 0.079", " --empty-tube 6 --full-tube 20"] {
+      expect run_command(load + options) == ruled_out_error(
+        "Try fewer samples, or even out their masses. It balances with --top-up 0.080."
+      )
+    }
+  })
+}
+
 test "a refusal names just the dummy limits that were left out, if a dummy has a hole"
     with scenarios {
   holes = each(5, 7)  // On a prime rotor, no dummy makes up for unequal samples.
