@@ -55,6 +55,11 @@ pub fn plan(job: Job, steps: Size, max_top_up: Mass? = none) -> Plan {
   claim if fails Refusal(refusal) { attempt(job, steps, max_top_up) failed refusal }
   claim (fails Refusal.too_many_samples) == (job.samples.size > job.is_blocked.count_of(false))
 
+  // If the samples are ruled out and no dummy could fit, more steps have nothing to find.
+  claim if fails Refusal.no_layout(:ruled_out, is_finished, _) {
+    is_finished or job.samples.size < job.is_blocked.count_of(false)
+  }
+
   plain = job.with_default_limits()
   if plain == job { return attempt(job, steps, max_top_up) }
 
