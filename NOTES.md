@@ -33,6 +33,8 @@
 16. On up to 100 holes, a larger `--top-up` never costs me a layout or adds a dummy.
 17. Giving `--empty-tube`, `--full-tube` or both never costs me a layout or adds a dummy, compared
     with giving neither.
+18. A refusal that rules out my samples by themselves, with no usable hole left, never suggests more
+    effort, nor says that the search with dummies stopped.
 
 ## Other rules that a user would notice
 - Each search has a limit on its steps. One that reaches it counts as failed, and dummies may

@@ -160,6 +160,8 @@ Telling options from samples, and reading the masses, counts and names, are only
 **Proved of a refusal**
 - Samples that fit in the usable holes are only refused after every search has failed: as weighed,
   with as many dummies as could fit, and with any top-ups that you allowed.
+- If it rules out the samples by themselves and no usable hole is left, it records no early stop,
+  which is what advice on `--effort` goes by.
 - A load that gets a layout without `--top-up` is never refused with it.
 - A load that gets a layout with neither dummy limit is never refused with one or both, so long as
   your samples are within them.

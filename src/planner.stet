@@ -130,8 +130,9 @@ fn attempt(job: Job, steps: Size, max_top_up: Mass?) -> Plan {
   }
 
   // It only refuses after the searches with dummies have failed too, and says whether they
-  // finished.
-  claim if fails Refusal.no_layout(_, is_finished, _) {
+  // finished. They're only left out if the samples are ruled out, and no hole is left for a dummy.
+  claim if fails Refusal.no_layout(setback, is_finished, _)
+      and (setback == :stopped_early or job.samples.size < job.is_blocked.count_of(false)) {
     padded = search_with_dummies(job, steps)
     mixed = search_with_top_ups(job, max_top_up, job.holes() - 1, steps)
     padded.best is none
@@ -164,6 +165,10 @@ fn attempt(job: Job, steps: Size, max_top_up: Mass?) -> Plan {
   if alone.is_finished and topped.best is some(best) {
     layout = verified_top_ups(job, best, max_top_up, 0)
     return Plan { layout, figures: best.figures, setback: :ruled_out }
+  }
+
+  if alone.is_finished and topped.is_finished and job.samples.size == job.usable_holes() {
+    fail Refusal.no_layout(:ruled_out, true, least_top_up(job, max_top_up, steps))
   }
 
   padded = search_with_dummies(job, steps)
