@@ -39,11 +39,11 @@
 ## Other rules that a user would notice
 - Each search has a limit on its steps. One that reaches it counts as failed, and dummies may
   follow. The output then says that the search stopped early, or suggests a higher `--effort`, and
-  never takes it as proof that no layout exists. Memory has no cap, and grows with the steps. The one
-  exception is the search with top-ups on up to 100 holes, which runs to its end at any effort.
-- Given enough steps, it finds a layout with dummies whenever there is one, and with the fewest,
-  unless the hole count has two odd prime factors. There it doesn't solve for the dummies' masses,
-  and README.md has to give that limit.
+  never takes it as proof that no layout exists. Memory has no cap, and grows with the steps. The
+  one exception is the search with top-ups on up to 100 holes, which runs to its end at any effort.
+- Given enough steps, it finds a layout with dummies whenever the samples as weighed have one, and
+  with the fewest, unless the hole count has two odd prime factors. There it doesn't solve for the
+  dummies' masses, and README.md has to give that limit.
 - Figures may share a hole, and the tube in it weighs the sum of their masses. So tubes of 8, 5, 3
   and 3 g balance on six holes, as a 5 g pair laid over a 3 g triangle.
 - A dummy is no lighter than the lightest sample and no heavier than the heaviest, unless I give the
@@ -64,9 +64,10 @@
   give --empty-tube and --full-tube."
 - At 100, a layout or a refusal still says if the search without dummies stopped at its limit. If
   only the one with dummies did, a refusal says so just before its advice.
-- If that refusal neither suggests a higher effort nor says that a search stopped, then no layout
-  exists within the dummy limits and the `--top-up` that I gave, unless the hole count has two odd
-  prime factors.
+- If that refusal neither suggests a higher effort nor says that a search stopped, then no layout of
+  the samples as weighed exists within the dummy limits, unless the hole count has two odd prime
+  factors. Nor does one of separate figures within the `--top-up` that I gave. One with top-ups whose
+  figures share holes may exist, since it never looks for those.
 - With top-ups, of two figures of the same shape, the lighter has the lower first hole. Samples that
   end up equal take their holes in the order given, before any dummy. That's before any turn.
 - A layout with top-ups says why the samples alone wouldn't do, and then the total of the buffer,
@@ -78,7 +79,8 @@
 - Where a search as weighed stopped early, the one with top-ups may find a layout that saves a dummy
   and needs no buffer. It's printed like any layout without top-ups.
 - "It balances with --top-up 0.200." comes last in a refusal. The amount is at least 0.001, and more
-  than I gave. If the search for it stops early, nothing says so.
+  than I gave. It's only the least for separate figures. If the search for it stops early, as it may
+  above 100 holes, nothing says so.
 - Samples are S1, S2 and so on in the order given, and dummies D1, D2 and so on clockwise from hole
   1, after any turn. Names needn't differ.
 - If a layout can't be turned, the last line above the diagram says so, and names the lowest blocked

@@ -92,17 +92,21 @@ masses, and so do the figures and the check.
        4  S4    51.000 g  sample: add 0.100 g of buffer
 
 It tries the samples as weighed, then top-ups alone, and then dummies, which may go with top-ups. It
-takes the fewest dummies, and then the least buffer in all, so the option only changes a layout if
-that saves a dummy.
+takes the fewest dummies, and then the least buffer in all that separate figures need, so the option
+only changes a layout if that saves a dummy.
 
 If you don't know how much to allow, leave the option out. Where `--top-up`, or a larger one, would
-get a layout, the refusal ends with the least that would do, as in "It balances with --top-up
-0.200."
+get a layout, the refusal ends with the least that would do for separate figures, as in "It balances
+with --top-up 0.200."
 
-On up to 100 holes, it finds the best layout with top-ups, and that least amount, at any effort and
-whichever holes are blocked. So a larger `--top-up` never costs you a layout or adds a dummy. On
-larger rotors those searches may stop at their limit. Then it may miss a layout, name more than the
-least amount, or name none, and allowing less buffer may help.
+It never tops up for figures that share holes. Those may need less buffer, or balance a load that it
+refuses. `6 50 50.1 51 51.1 52 52.11 --top-up 0.01` is refused and names 0.110, though with 0.01 g
+added to the 52, it balances by figures that share holes.
+
+On up to 100 holes, it finds the best layout of separate figures with top-ups, and the least amount
+for those, at any effort and whichever holes are blocked. So a larger `--top-up` never costs you a
+layout or adds a dummy. On larger rotors those searches may stop at their limit. Then it may miss a
+layout, name more than the least amount, or name none, and allowing less buffer may help.
 
 ## Choosing the first hole
 With `--first`, it finds the same layout as without, and then turns it clockwise until S1 is in that
@@ -166,7 +170,7 @@ Telling options from samples, and reading the masses, counts and names, are only
 - A load that gets a layout with neither dummy limit is never refused with one or both, so long as
   your samples are within them.
 - If it names a top-up, that's more than you gave, and the same load isn't refused with it. That
-  it's the least, and that one is named at all, are only tested.
+  it's the least for separate figures, and that one is named at all, are only tested.
 - It only picks dummy limits to suggest that you left out, and none unless a dummy could fit.
 
 **Proved of a search that stops early**
@@ -198,8 +202,8 @@ the run would end in a panic.
     hold no whole figure, on up to 840. Nor may it once it has run out of steps.
 - That separate figures are preferred, and how few dummies are used. Random balanced loads lose some
   tubes, on ten rotors of 6 to 24 holes, and a search that finishes may need no more than were lost.
-- That the layout with top-ups is the best, has separate figures in the right order, and only
-  replaces another if it saves a dummy, and that a refusal names the least top-up.
+- That the layout with top-ups is the best of separate figures, has them in the right order, and
+  only replaces another if it saves a dummy, and that a refusal names the least top-up for those.
   - The search is compared with trying everything, for up to six samples on every rotor of up to 100
     holes. The whole command is too, for up to seven samples on up to 15 holes.
   - test/top_ups.py compares it with a slower model, on nearly full rotors of 24 to 100 holes.
@@ -212,9 +216,9 @@ the run would end in a panic.
   slow/highest_effort.sh, which the gate doesn't run, takes real searches to their limit at 100.
 
 The dummies are the fewest that the search found. There may be a layout with fewer, or one where it
-found none, if it ran out of steps, or if the hole count has two odd prime factors, as 15, 21, 30
-and 60 do. A layout doesn't say when the search for fewer dummies ran out of steps. And on those
-rotors it doesn't try every mass for a dummy, whatever the `--effort`. This load is refused, though
-seven dummies balance it:
+found none, if it ran out of steps, if that takes top-ups in figures that share holes, or if the
+hole count has two odd prime factors, as 15, 21, 30 and 60 do. A layout doesn't say when the search
+for fewer dummies ran out of steps. And on those rotors it doesn't try every mass for a dummy,
+whatever the `--effort`. This load is refused, though seven dummies balance it:
 
     ./rotor 15 11.192 11.337 10.912 11.071 11.538 11.13 10.688 10.736 --full-tube 11.745

@@ -737,6 +737,16 @@ test "a refusal ends with the least top-up that would do, with dummies or withou
   })
 }
 
+test "top-ups are only for separate figures, even if less would do for ones that share holes"
+    with scenarios {
+  with_tool(() => {
+    expect run_command("6 50 50.1 51 51.1 52.01 52.11").stdout.contains("figures share a hole")
+    expect run_command("6 50 50.1 51 51.1 52 52.11 --top-up 0.01") == ruled_out_error(
+      "Try fewer samples, or even out their masses. It balances with --top-up 0.110."
+    )
+  })
+}
+
 test "the top-up that a refusal names gives a layout, and trying everything finds none with less"
     with scenarios {
   set_time_limit(120s)
