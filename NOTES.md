@@ -1,10 +1,7 @@
 # Notes
 
 ## Open questions about the spec
-- What should `--first` do when the turn would put a tube in a blocked hole, as in
-  `12 3x12.5 -b 2 --first 6`? The ticket doesn't say, and rule 2 forbids that turn. For now it
-  prints the layout unturned, says so, and exits with 0. A refusal would break rules 11 and 12,
-  since a layout with top-ups may be the one that can't turn. It doesn't look for another layout.
+None.
 
 ## Rules that must always hold
 1. Each of my samples is in exactly one hole, and no hole has two tubes.
