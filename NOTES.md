@@ -63,8 +63,8 @@ None.
   only the one with dummies did, a refusal says so just before its advice.
 - If that refusal neither suggests a higher effort nor says that a search stopped, then no layout of
   the samples as weighed exists within the dummy limits, unless the hole count has two odd prime
-  factors. Nor does one of separate figures within the `--top-up` that I gave. One with top-ups whose
-  figures share holes may exist, since it never looks for those.
+  factors. Nor does one of separate figures within the `--top-up` that I gave. One with top-ups
+  whose figures share holes may exist, since it never looks for those.
 - With top-ups, of two figures of the same shape, the lighter has the lower first hole. Samples that
   end up equal take their holes in the order given, before any dummy. That's before any turn.
 - A layout with top-ups says why the samples alone wouldn't do, and then the total of the buffer,

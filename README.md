@@ -52,7 +52,7 @@ Build it with `stet build -o rotor`. Then give it the number of holes, and each 
 | `--empty-tube GRAMS` | The least that a dummy may weigh, by default the lightest sample. With it, you're told how much water to add. |
 | `--full-tube GRAMS` | The most that a dummy may weigh, by default the heaviest sample. |
 | `--top-up GRAMS` | The most buffer that any one sample may get. Without it, none gets any. |
-| `--effort N` | Search up to N times as long, from 1 to 100. A hard load on a large rotor can take 4 seconds and 50 MB for each unit, so minutes and gigabytes at 100. |
+| `--effort N` | Search up to N times as long, from 1 to 100. A hard load on a large rotor can take 4 seconds and 80 MB for each unit, so minutes and gigabytes at 100. |
 | `--first HOLE` | Turn the layout clockwise until S1 is in this hole, from 1 to `HOLES`. |
 
 Keep `HOLES` and the samples together. Options go before them, after them, or both, and a sample that
@@ -178,6 +178,8 @@ Telling options from samples, and reading the masses, counts and names, are only
   that it had finished, with every shape of figure allowed. Listing those shapes is only tested.
 - If the search with top-ups alone stops early, a refusal or a layout with dummies records that. A
   refusal also records whether the searches with dummies finished.
+- With `--empty-tube` or `--full-tube`, a layout records that of the searches that led to it, and a
+  refusal of those with your limits.
 
 **Checked on every run.** It's proved that no layout gets past these checks. If one of them failed,
 the run would end in a panic.
