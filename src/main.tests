@@ -6,44 +6,19 @@ import ./helpers { all_holes_but, best_topped_up, can_balance, job_of }
 import ./job { Job }
 import ./printout { Request }
 
+const printouts = embed "command/expected/"
+
 fn with_tool(scene: fn()) { scenarios.run(main, autostart: false, scene) }
 
+// A run that succeeds, and prints just what's in command/expected/NAME.txt.
+fn prints(name: Str) -> CommandResult {
+  (_, bytes) = printouts.first_where(file => file.0 == "{name}.txt") else panic("no {name}.txt")
+  CommandResult { stdout: bytes.utf8() else panic("{name}.txt isn't text") }
+}
+
 test "prints the diagram, the tubes, the figures and the check" with scenarios {
-  expected = """
-    Balanced: 4 samples and no dummies in a rotor of 12 holes.
-
-               1:##
-          12           2
-
-     11:S1               3:S3
-
-
-    10           +           4
-
-
-       9                 5:S2
-
-           8           6
-               7:S4
-
-    S is a sample, D a dummy and ## a blocked hole. The rest stay empty.
-
-    Hole  Tube     Mass  Contents
-       3  S3    3.000 g  sample
-       5  S2    5.000 g  sample
-       7  S4    3.000 g  sample
-      11  S1    8.000 g  liver
-
-    Figures:
-      triangle of 3.000 g in holes 3, 7, 11
-      pair of 5.000 g in holes 5, 11
-    Where figures share a hole, its one tube weighs their sum.
-
-    Check: the polynomial of the masses leaves remainder 0 when it's divided by
-      Phi_12(x) = x^4 - x^2 + 1
-    """
   with_tool(() => {
-    expect run_command("12 liver=8 5 2x3 -b 1") == CommandResult { stdout: "{expected}\n" }
+    expect run_command("12 liver=8 5 2x3 -b 1") == prints("shared_hole")
   })
 }
 
@@ -178,45 +153,9 @@ test "refuses a slip in a named sample, and says how to write it" with scenarios
 }
 
 test "keeps names that only come close to a slip" with scenarios {
-  expected = """
-    Balanced: 8 samples and no dummies in a rotor of 8 holes.
-
-              1:S1
-       8:S8          2:S3
-
-
-
-    7:S6        +       3:S5
-
-
-
-       6:S4          4:S7
-              5:S2
-
-    S is a sample, D a dummy and ## a blocked hole. The rest stay empty.
-
-    Hole  Tube     Mass  Contents
-       1  S1    5.000 g  +RT
-       2  S3    6.000 g  b
-       3  S5    7.000 g  PBS10x
-       4  S7    8.000 g  3T3
-       5  S2    5.000 g  -RT
-       6  S4    6.000 g  rat 3
-       7  S6    7.000 g  PBS10x
-       8  S8    8.000 g  unblocked
-
-    Figures:
-      pair of 5.000 g in holes 1, 5
-      pair of 6.000 g in holes 2, 6
-      pair of 7.000 g in holes 3, 7
-      pair of 8.000 g in holes 4, 8
-
-    Check: the polynomial of the masses leaves remainder 0 when it's divided by
-      Phi_8(x) = x^4 + 1
-    """
   with_tool(() => {
     expect run_command("8 -- +RT=5 -RT=5 b=6 'rat 3=6' PBS10x=2x7 3T3=8 unblocked=8")
-      == CommandResult { stdout: "{expected}\n" }
+      == prints("close_names")
   })
 }
 
@@ -355,38 +294,9 @@ test "in any order and spelling, the samples are just those that stand with HOLE
 }
 
 test "options may come before HOLES and after the last sample" with scenarios {
-  expected = """
-    Balanced: 2 samples and no dummies in a rotor of 12 holes.
-
-                 1
-          12         2:S1
-
-      11                 3:##
-
-
-    10           +           4
-
-
-       9                   5
-
-         8:S2          6
-               7:##
-
-    S is a sample, D a dummy and ## a blocked hole. The rest stay empty.
-
-    Hole  Tube     Mass  Contents
-       2  S1    5.000 g  sample
-       8  S2    5.000 g  sample
-
-    Figures:
-      pair of 5.000 g in holes 2, 8
-
-    Check: the polynomial of the masses leaves remainder 0 when it's divided by
-      Phi_12(x) = x^4 - x^2 + 1
-    """
   with_tool(() => {
     for arguments in ["-b 3 12 5 5 -b 7", "12 5 5 -b 3,7", "-b 3,7 12 5 -- 5"] {
-      expect run_command(arguments) == CommandResult { stdout: "{expected}\n" }
+      expect run_command(arguments) == prints("two_blocked_holes")
     }
   })
 }
@@ -479,198 +389,34 @@ test "all that it prints agrees with the arguments" (
 }
 
 test "tops up the lighter sample of each pair, by as much as is allowed" with scenarios {
-  expected = """
-    Balanced: 6 samples and no dummies in a rotor of 6 holes.
-    The samples can't balance by themselves.
-    Top up 3 samples with 0.500 g of buffer in all.
-
-             1:S1
-
-    6:S4              2:S5
-
-
-               +
-
-
-    5:S6              3:S3
-
-             4:S2
-
-    S is a sample, D a dummy and ## a blocked hole. The rest stay empty.
-
-    Hole  Tube      Mass  Contents
-       1  S1    50.200 g  sample
-       2  S5    50.600 g  sample
-       3  S3    51.100 g  sample
-       4  S2    50.200 g  liver: add 0.200 g of buffer
-       5  S6    50.600 g  sample: add 0.100 g of buffer
-       6  S4    51.100 g  sample: add 0.200 g of buffer
-
-    Figures:
-      pair of 50.200 g in holes 1, 4
-      pair of 50.600 g in holes 2, 5
-      pair of 51.100 g in holes 3, 6
-
-    Check: the polynomial of the masses leaves remainder 0 when it's divided by
-      Phi_6(x) = x^2 - x + 1
-    """
   with_tool(() => {
     expect run_command("6 50.2 liver=50 51.1 50.9 50.6 50.5 --top-up 0.2")
-      == CommandResult { stdout: "{expected}\n" }
+      == prints("topped_up_pairs")
   })
 }
 
 test "tops up triangles if that takes less buffer than pairs" with scenarios {
-  expected = """
-    Balanced: 6 samples and no dummies in a rotor of 6 holes.
-    The samples can't balance by themselves.
-    Top up 4 samples with 0.800 g of buffer in all.
-
-             1:S2
-
-    6:S6              2:S1
-
-
-               +
-
-
-    5:S5              3:S3
-
-             4:S4
-
-    S is a sample, D a dummy and ## a blocked hole. The rest stay empty.
-
-    Hole  Tube      Mass  Contents
-       1  S2    50.300 g  sample: add 0.300 g of buffer
-       2  S1    58.250 g  sample: add 0.050 g of buffer
-       3  S3    50.300 g  sample
-       4  S4    58.250 g  sample
-       5  S5    50.300 g  sample: add 0.200 g of buffer
-       6  S6    58.250 g  sample: add 0.250 g of buffer
-
-    Figures:
-      triangle of 50.300 g in holes 1, 3, 5
-      triangle of 58.250 g in holes 2, 4, 6
-
-    Check: the polynomial of the masses leaves remainder 0 when it's divided by
-      Phi_6(x) = x^2 - x + 1
-    """
   with_tool(() => {
-    expect run_command("--top-up 10 6 58.2 50 50.3 58.25 50.1 58")
-      == CommandResult { stdout: "{expected}\n" }
+    expect run_command("--top-up 10 6 58.2 50 50.3 58.25 50.1 58") == prints("topped_up_triangles")
   })
 }
 
 test "a dummy may go with top-ups" with scenarios {
-  expected = """
-    Balanced: 3 samples and 1 dummy in a rotor of 8 holes.
-    The samples can't balance by themselves.
-    Top up 1 sample with 0.300 g of buffer in all.
-
-            1:S2
-     8:S3          2:##
-
-
-
-    7         +       3:##
-
-
-
-       6           4:S1
-            5:D1
-
-    S is a sample, D a dummy and ## a blocked hole. The rest stay empty.
-
-    Hole  Tube      Mass  Contents
-       1  S2    50.000 g  sample
-       4  S1    52.000 g  sample
-       5  D1    50.000 g  dummy: add 38.000 g of water to an empty tube
-       8  S3    52.000 g  sample: add 0.300 g of buffer
-
-    Figures:
-      pair of 50.000 g in holes 1, 5
-      pair of 52.000 g in holes 4, 8
-
-    Check: the polynomial of the masses leaves remainder 0 when it's divided by
-      Phi_8(x) = x^4 + 1
-    """
   with_tool(() => {
     expect run_command("8 52 50 51.7 -b 2,3 --empty-tube 12 --top-up 2")
-      == CommandResult { stdout: "{expected}\n" }
+      == prints("topped_up_with_dummy")
   })
 }
 
 test "samples that balance as weighed get no buffer" with scenarios {
-  expected = """
-    Balanced: 4 samples and no dummies in a rotor of 6 holes.
-
-             1:S1
-
-      6                 2
-
-
-               +
-
-
-    5:S4              3:S3
-
-             4:S2
-
-    S is a sample, D a dummy and ## a blocked hole. The rest stay empty.
-
-    Hole  Tube     Mass  Contents
-       1  S1    8.000 g  sample
-       3  S3    3.000 g  sample
-       4  S2    5.000 g  sample
-       5  S4    3.000 g  sample
-
-    Figures:
-      pair of 5.000 g in holes 1, 4
-      triangle of 3.000 g in holes 1, 3, 5
-    Where figures share a hole, its one tube weighs their sum.
-
-    Check: the polynomial of the masses leaves remainder 0 when it's divided by
-      Phi_6(x) = x^2 - x + 1
-    """
   with_tool(() => {
-    expect run_command("6 8 5 3 3 --top-up 5") == CommandResult { stdout: "{expected}\n" }
+    expect run_command("6 8 5 3 3 --top-up 5") == prints("as_weighed_with_top_up")
   })
 }
 
 test "falls back on dummies if a milligram too little is allowed" with scenarios {
-  expected = """
-    Balanced: 2 samples and 2 dummies in a rotor of 4 holes.
-    The samples can't balance by themselves.
-
-              1:S1
-
-
-
-
-    4:D2        +       2:S2
-
-
-
-
-              3:D1
-
-    S is a sample, D a dummy and ## a blocked hole. The rest stay empty.
-
-    Hole  Tube      Mass  Contents
-       1  S1    50.000 g  sample
-       2  S2    50.400 g  sample
-       3  D1    50.000 g  dummy: add water until the tube weighs this
-       4  D2    50.400 g  dummy: add water until the tube weighs this
-
-    Figures:
-      pair of 50.000 g in holes 1, 3
-      pair of 50.400 g in holes 2, 4
-
-    Check: the polynomial of the masses leaves remainder 0 when it's divided by
-      Phi_4(x) = x^2 + 1
-    """
   with_tool(() => {
-    expect run_command("4 50 50.4 --top-up 0.399") == CommandResult { stdout: "{expected}\n" }
+    expect run_command("4 50 50.4 --top-up 0.399") == prints("too_little_top_up")
   })
 }
 
@@ -798,154 +544,27 @@ test "allowing more buffer keeps the layout of a nearly full rotor of 96 holes" 
 }
 
 test "--first turns a layout with top-ups, and each sample keeps its buffer" with scenarios {
-  expected = """
-    Balanced: 6 samples and no dummies in a rotor of 8 holes.
-    The samples can't balance by themselves.
-    Top up 3 samples with 1.100 g of buffer in all.
-
-            1:S1
-     8:S2          2:S3
-
-
-
-    7         +         3
-
-
-
-     6:S4          4:S5
-            5:S6
-
-    S is a sample, D a dummy and ## a blocked hole. The rest stay empty.
-
-    Hole  Tube      Mass  Contents
-       1  S1    58.100 g  liver
-       2  S3    58.900 g  sample
-       4  S5    57.600 g  sample: add 0.400 g of buffer
-       5  S6    58.100 g  sample: add 0.100 g of buffer
-       6  S4    58.900 g  sample: add 0.600 g of buffer
-       8  S2    57.600 g  sample
-
-    Figures:
-      pair of 58.100 g in holes 1, 5
-      pair of 58.900 g in holes 2, 6
-      pair of 57.600 g in holes 4, 8
-
-    Check: the polynomial of the masses leaves remainder 0 when it's divided by
-      Phi_8(x) = x^4 + 1
-    """
   with_tool(() => {
     expect run_command("8 liver=58.1 57.6 58.9 58.3 57.2 58 --top-up 2 --first 1")
-      == CommandResult { stdout: "{expected}\n" }
+      == prints("turned_top_ups")
   })
 }
 
 test "--first numbers the dummies afresh, and sorts the figures by their new holes" with scenarios {
-  expected = """
-    Balanced: 2 samples and 2 dummies in a rotor of 6 holes.
-    The samples can't balance by themselves.
-
-             1:D1
-
-    6:D2                2
-
-
-               +
-
-
-      5               3:S1
-
-             4:S2
-
-    S is a sample, D a dummy and ## a blocked hole. The rest stay empty.
-
-    Hole  Tube     Mass  Contents
-       1  D1    7.000 g  dummy: add 5.000 g of water to an empty tube
-       3  S1    5.000 g  sample
-       4  S2    7.000 g  sample
-       6  D2    5.000 g  dummy: add 3.000 g of water to an empty tube
-
-    Figures:
-      pair of 7.000 g in holes 1, 4
-      pair of 5.000 g in holes 3, 6
-
-    Check: the polynomial of the masses leaves remainder 0 when it's divided by
-      Phi_6(x) = x^2 - x + 1
-    """
   with_tool(() => {
-    expect run_command("6 5 7 --empty-tube 2 --first 3") == CommandResult { stdout: "{expected}\n" }
+    expect run_command("6 5 7 --empty-tube 2 --first 3") == prints("turned_dummies")
   })
 }
 
 test "--first turns figures that share a hole, and equal tubes don't swap" with scenarios {
-  expected = """
-    Balanced: 4 samples and no dummies in a rotor of 6 holes.
-
-             1:S2
-
-    6:S3              2:S4
-
-
-               +
-
-
-      5                 3
-
-             4:S1
-
-    S is a sample, D a dummy and ## a blocked hole. The rest stay empty.
-
-    Hole  Tube     Mass  Contents
-       1  S2    5.000 g  sample
-       2  S4    3.000 g  sample
-       4  S1    8.000 g  sample
-       6  S3    3.000 g  sample
-
-    Figures:
-      pair of 5.000 g in holes 1, 4
-      triangle of 3.000 g in holes 2, 4, 6
-    Where figures share a hole, its one tube weighs their sum.
-
-    Check: the polynomial of the masses leaves remainder 0 when it's divided by
-      Phi_6(x) = x^2 - x + 1
-    """
   with_tool(() => {
-    expect run_command("--first 4 6 8 5 3 3") == CommandResult { stdout: "{expected}\n" }
+    expect run_command("--first 4 6 8 5 3 3") == prints("turned_shared_hole")
   })
 }
 
 test "--first leaves a blocked hole where it is" with scenarios {
-  expected = """
-    Balanced: 3 samples and no dummies in a rotor of 12 holes.
-
-                 1
-          12         2:##
-
-     11:S1               3:S2
-
-
-    10           +           4
-
-
-       9                   5
-
-           8           6
-               7:S3
-
-    S is a sample, D a dummy and ## a blocked hole. The rest stay empty.
-
-    Hole  Tube      Mass  Contents
-       3  S2    12.500 g  sample
-       7  S3    12.500 g  sample
-      11  S1    12.500 g  sample
-
-    Figures:
-      triangle of 12.500 g in holes 3, 7, 11
-
-    Check: the polynomial of the masses leaves remainder 0 when it's divided by
-      Phi_12(x) = x^4 - x^2 + 1
-    """
   with_tool(() => {
-    expect run_command("12 3x12.5 -b 2 --first 11") == CommandResult { stdout: "{expected}\n" }
+    expect run_command("12 3x12.5 -b 2 --first 11") == prints("turned_beside_blocked_hole")
   })
 }
 
