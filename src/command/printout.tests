@@ -1,6 +1,8 @@
 // Reads what the command printed as a person would, and checks it against what they asked for.
-import ./helpers { pulls_cancel }
-import ./polynomial
+import random
+import /src/helpers { job_of, pulls_cancel }
+import /src/job { Job }
+import /src/polynomial
 
 // Masses are in milligrams, and holes are counted from 1.
 pub data Request {
@@ -14,6 +16,18 @@ pub data Request {
 
 data Row { hole: Int, label: Text, mass: Int, contents: Text }
 data ListedFigure { name: Text, mass: Int, holes: List<Int> }
+
+pub fn Request.job(self) -> Job { job_of(@holes, @masses, @blocked.map(hole => hole - 1)) }
+
+// Few masses, so that samples often end up equal.
+pub fn random_request(holes: Int, edit rng: random.Rng) -> Request {
+  Request {
+    holes,
+    masses: List.filled_by(1 + rng.below(min(holes, 7)), _ => 5000 + 100 * rng.below(6)),
+    blocked: List.filled_by(rng.below(holes / 2), _ => 1 + rng.below(holes)),
+    empty_tube: if rng.below(2) == 0 { 700 } else { none },
+  }
+}
 
 // The samples are named n1, n2 and so on.
 pub fn Request.arguments(self) -> Text {
