@@ -21,10 +21,36 @@ test "says why there are dummies, and how to fill them" with scenarios {
   })
 }
 
+test "a dummy that weighs what an empty tube does gets no water" with scenarios {
+  with_tool(() => {
+    expect run_command("5 4.000 4.000 --empty-tube 4.000") == prints("dummies_with_no_water")
+  })
+}
+
+test "with --full-tube, a dummy may be heavier than every sample" with scenarios {
+  with_tool(() => {
+    expect run_command("6 5.000 3.000 3.000 -b 2,6 --full-tube 8.000") == prints("heavy_dummy")
+  })
+}
+
+test "says that the search without dummies stopped early, and suggests more effort" with scenarios {
+  set_time_limit(120s)
+  with_tool(() => {
+    expect run_command("30 100 101 116 181 356 725 1396 2501 4196 6661 10100")
+      == prints("stopped_early")
+  })
+}
+
+test "draws a rotor in rows if it's too large for a circle" with scenarios {
+  with_tool(() => {
+    expect run_command("40 5.000 5.000 -b 1") == prints("unrolled")
+  })
+}
+
 test "explains a figure that's taken away" with scenarios {
   with_tool(() => {
     blocked = "1,2,3,4,5,8,9,10,11,12,14,15,16,17,18,20,21,22,23,24,27,28,29,30"
-    expect run_command("30 6x1 -b {blocked}").stdout.contains("negative mass is taken away")
+    expect run_command("30 6x1 -b {blocked}") == prints("negative_figures")
   })
 }
 
@@ -66,6 +92,17 @@ test "the tube's own limits cost no layout and add no dummy, and it says what wa
     expect run.exit_code == 0
     expect request.cost_of(run.stdout).0 <= dummies
     request.expect_answered_by(run.stdout)
+  })
+}
+
+test "prints the water to add to dummies that were only found without the tube's limits"
+    with scenarios {
+  set_time_limit(120s)
+  load =
+    "18 10.39 10.4 10.44 10.48 10.54 10.55 10.59 10.66 11.01 11.01 11.05 11.29 11.8 11.88 11.93"
+  with_tool(() => {
+    expect run_command("{load} --empty-tube 6 --full-tube 20")
+      == prints("found_with_default_limits")
   })
 }
 

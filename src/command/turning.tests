@@ -55,6 +55,7 @@ test "--first has to be one of the rotor's holes" with scenarios {
 
 test "a turn into a blocked hole isn't made, and it says so" with scenarios {
   with_tool(() => {
+    expect run_command("12 12.500 12.500 12.500 --first 6 -b 2") == prints("not_turned")
     for (load, first, blocked) in [
       ("12 3x12.5 -b 2", 2, 2),  // S1 itself would be blocked,
       ("12 3x12.5 -b 2", 6, 2),  // or another sample,
