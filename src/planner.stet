@@ -92,7 +92,7 @@ fn attempt(job: Job, steps: Size, max_top_up: Mass?) -> Plan {
 
   claim if succeeds and result.layout.dummy_count() > 0 {
     search_without_dummies(job, steps) returned Outcome { best: none, .. }
-      and search_with_top_ups(job, max_top_up, 0, steps) returned top_up.Outcome { best: none, .. }
+      and search_with_top_ups(job, max_top_up, 0, steps) returned Outcome { best: none, .. }
   }
 
   claim before search_with_top_ups(_, _, _, _) {
@@ -114,16 +114,13 @@ fn attempt(job: Job, steps: Size, max_top_up: Mass?) -> Plan {
   claim if (succeeds and result.setback == :stopped_early)
       or fails Refusal.no_layout(:stopped_early, _, _) {
     search_without_dummies(job, steps) returned Outcome { best: none, is_finished: false }
-      or search_with_top_ups(job, max_top_up, 0, steps) returned top_up.Outcome {
-        is_finished: false,
-        ..,
-      }
+      or search_with_top_ups(job, max_top_up, 0, steps) returned Outcome { is_finished: false, .. }
   }
 
   // If dummies or a refusal follow an early stop of the search with top-ups alone, it says so.
   claim if (succeeds and result.setback == :ruled_out and result.layout.dummy_count() > 0)
       or fails Refusal.no_layout(:ruled_out, _, _) {
-    search_with_top_ups(job, max_top_up, 0, steps) returned top_up.Outcome {
+    search_with_top_ups(job, max_top_up, 0, steps) returned Outcome {
       best: none,
       is_finished: true,
     }
@@ -290,7 +287,7 @@ fn verified_with(job: Job, figures: [Figure], buffers: [Int]) -> Layout {
   }
 }
 
-fn dummies_to_beat(job: Job, outcome: Outcome) -> Size {
+fn dummies_to_beat(job: Job, outcome: Outcome<List<Figure>>) -> Size {
   if outcome.best is some(best) { verified(job, best).dummy_count() } else { job.holes() }
 }
 
@@ -299,10 +296,10 @@ fn search_with_top_ups(
   max_top_up: Mass?,
   max_dummies: Size,
   steps: Size,
-) -> top_up.Outcome {
+) -> Outcome<Proposal> {
   claim if max_top_up is some(allowed) { result == top_up.search(job, allowed, max_dummies, steps) }
 
-  most = max_top_up else return top_up.Outcome { best: none, is_finished: true }
+  most = max_top_up else return Outcome { best: none, is_finished: true }
   top_up.search(job, most, max_dummies, steps)
 }
 
@@ -333,7 +330,7 @@ fn least_top_up(job: Job, refused: Mass?, steps: Size) -> Mass? {
 }
 
 // Separate figures go first, since they're the easiest to check by eye.
-fn search_without_dummies(job: Job, steps: Size) -> Outcome {
+fn search_without_dummies(job: Job, steps: Size) -> Outcome<List<Figure>> {
   // It never drops a layout that one of its searches found.
   claim (result.best is none) == has_found_nothing()
 
@@ -358,7 +355,7 @@ fn search_without_dummies(job: Job, steps: Size) -> Outcome {
 }
 
 // Each search has to use fewer dummies than the best before it.
-fn search_with_dummies(job: Job, steps: Size) -> Outcome {
+fn search_with_dummies(job: Job, steps: Size) -> Outcome<List<Figure>> {
   claim (result.best is none) == has_found_nothing()
   claim result.is_finished
     == ((every separate.search returned found { found.is_finished })

@@ -1,13 +1,12 @@
 // What the searches have in common.
-import ./figures { Figure }
 import ./job { Job }
 
 // The samples that have one mass. A search needn't tell them apart.
 pub data Group { mass: Int, count: Int }
 
-pub data Outcome {
-  best: List<Figure>?,  // The layout with the fewest dummies, of those that were found.
-  is_finished: Bool,    // False if the search ran out of steps.
+pub data Outcome<T> {
+  best: T?,  // Of the layouts that were found, the one with the fewest dummies, then least buffer.
+  is_finished: Bool,  // False if the search ran out of steps.
 }
 
 // Groups with even counts come first, since they pair off among themselves, and then larger ones.

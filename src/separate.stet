@@ -23,7 +23,7 @@ type Splitter {
   budget: Budget,
 }
 
-pub fn search(job: Job, max_dummies: Size, steps: Size) -> Outcome {
+pub fn search(job: Job, max_dummies: Size, steps: Size) -> Outcome<List<Figure>> {
   sides = primes.dividing(job.holes())
   groups = search.groups_of(job)
   padding = padding_table(sides, job.samples.size)

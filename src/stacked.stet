@@ -44,7 +44,7 @@ type Filler {
 }
 
 // `sides` are the primes whose figures may be used.
-pub fn search(job: Job, sides: [Int], max_dummies: Size, steps: Size) -> Outcome {
+pub fn search(job: Job, sides: [Int], max_dummies: Size, steps: Size) -> Outcome<List<Figure>> {
   ring_count = primes.finest_step(job.holes(), sides)
   groups = search.groups_of(job)
   var filler = Filler {

@@ -4,7 +4,7 @@ import ./job { Sample, max_holes }
 import ./layout
 import ./polynomial
 
-fn search_all(job: Job, max_dummies: Size) -> Outcome {
+fn search_all(job: Job, max_dummies: Size) -> Outcome<List<Figure>> {
   search(job, primes.dividing(job.holes()), max_dummies, 10_000_000)
 }
 

@@ -11,6 +11,7 @@ import ./job { Job, Mass }
 import ./packing { Demand }
 import ./primes
 import ./room { Room }
+import ./search { Outcome }
 
 // On up to this many holes, a Room says what fits, and the states are few enough to visit them all.
 // So there the search has no limit on its steps.
@@ -21,11 +22,6 @@ const steps_per_draft = 50
 
 // `buffers` has what's added to each sample, in the order that they were given.
 pub data Proposal { figures: List<Figure>, buffers: List<Int> }
-
-pub data Outcome {
-  best: Proposal?,    // The layout with the fewest dummies, and then the least buffer.
-  is_finished: Bool,  // False if the search ran out of steps.
-}
 
 data Cost { dummies: Int = 0, buffer: Int = 0 }
 Cost is Ordered
@@ -60,7 +56,7 @@ type Splitter {
   rotor: Rotor,
 }
 
-pub fn search(job: Job, max_top_up: Mass, max_dummies: Size, steps: Size) -> Outcome {
+pub fn search(job: Job, max_top_up: Mass, max_dummies: Size, steps: Size) -> Outcome<Proposal> {
   // On up to 100 holes it never gives up, whatever the load and however much buffer is allowed.
   claim if job.holes() <= 100 { result.is_finished }
 

@@ -37,7 +37,7 @@ test "takes a dearer split if the cheapest doesn't fit" {
 test "a search that's cut short at any step says so" {
   job = enlarged(job_of(6, [10, 11, 20, 21, 22]), 18)
   full = search(job, 99, 1, default_steps)
-  stopped = Outcome { best: none, is_finished: false }
+  stopped: Outcome<Proposal> = Outcome { best: none, is_finished: false }
   for steps in 0..4000 { expect [stopped, full].has(search(job, 99, 1, steps)) }
   expect search(job, 99, 1, 0) == stopped and search(job, 99, 1, 3999) == full
 }
