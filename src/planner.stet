@@ -4,7 +4,7 @@ import ./figures { Figure, add_up_to, combine }
 import ./job { Job, Mass }
 import ./layout { Layout, verify }
 import ./primes
-import ./search { Outcome }
+import ./search { Cost, Outcome }
 import ./separate
 import ./stacked
 import ./top_up { Proposal }
@@ -68,14 +68,23 @@ pub fn plan(job: Job, steps: Size, max_top_up: Mass? = none) -> Plan {
     return second.widened(job)
   }
 
-  is_unbeatable = first.cost() == (0, 0) or (first.cost().0 == 0 and first.setback == :ruled_out)
-  if is_unbeatable { return first }
+  if is_unbeatable(first) { return first }
 
   second = attempt(plain, steps, max_top_up) catch _ { return first }
   if second.cost() < first.cost() { second.widened(job) } else { first }
 }
 
-fn Plan.cost(self) -> (Int, Int) { (@layout.dummy_count(), @layout.buffers.sum()) }
+// Whether other dummy limits couldn't give a cheaper plan. Nothing is cheaper than no dummies and
+// no buffer. And top-ups alone, once the samples as weighed are ruled out, have the least buffer
+// that their search can find, which doesn't depend on those limits.
+fn is_unbeatable(found: Plan) -> Bool {
+  cost = found.cost()
+  cost.dummies == 0 and (cost.buffer == 0 or found.setback == :ruled_out)
+}
+
+fn Plan.cost(self) -> Cost {
+  Cost { dummies: @layout.dummy_count(), buffer: @layout.buffers.sum() }
+}
 
 fn Plan.widened(self, job: Job) -> Plan { Plan { ..self, layout: @layout.widened(job) } }
 

@@ -4,8 +4,16 @@ import ./job { Job }
 // The samples that have one mass. A search needn't tell them apart.
 pub data Group { mass: Int, count: Int }
 
+// Of two layouts, the better has fewer dummies, or as many and less buffer in all.
+pub data Cost { dummies: Int = 0, buffer: Int = 0 }
+pub Cost is Ordered
+
+pub fn Cost.plus(self, other: Cost) -> Cost {
+  Cost { dummies: @dummies + other.dummies, buffer: @buffer + other.buffer }
+}
+
 pub data Outcome<T> {
-  best: T?,  // Of the layouts that were found, the one with the fewest dummies, then least buffer.
+  best: T?,           // The cheapest layout that was found.
   is_finished: Bool,  // False if the search ran out of steps.
 }
 

@@ -11,7 +11,7 @@ import ./job { Job, Mass }
 import ./packing { Demand }
 import ./primes
 import ./room { Room }
-import ./search { Outcome }
+import ./search { Cost, Outcome }
 
 // On up to this many holes, a Room says what fits, and the states are few enough to visit them all.
 // So there the search has no limit on its steps.
@@ -22,9 +22,6 @@ const steps_per_draft = 50
 
 // `buffers` has what's added to each sample, in the order that they were given.
 pub data Proposal { figures: List<Figure>, buffers: List<Int> }
-
-data Cost { dummies: Int = 0, buffer: Int = 0 }
-Cost is Ordered
 
 // The samples first..end of the sorted ones, as one figure, with dummies on any corners that are
 // over. Its level is the position of its sides among the rotor's primes.
@@ -126,10 +123,6 @@ fn Draft.with_run(self, run: Run, least_cost: Cost) -> Draft {
     cost: @cost.plus(run.cost),
     rank: Rank { least_cost, runs_behind: @rank.runs_behind - 1, level: run.level },
   }
-}
-
-fn Cost.plus(self, other: Cost) -> Cost {
-  Cost { dummies: @dummies + other.dummies, buffer: @buffer + other.buffer }
 }
 
 // Returns, for each sample, the least that it and the heavier ones would cost if any figures fit.
