@@ -36,6 +36,16 @@ pub fn corners(holes: Int, sides: Int, start: Int) -> List<Int> {
   found
 }
 
+// Returns the first hole of each figure with these sides that has no corner in a taken hole.
+pub fn free_starts(is_taken: [Bool], sides: Int) -> List<Int> {
+  var free = List<Int>()
+  for start in 0..is_taken.size / sides {
+    if not corners(is_taken.size, sides, start).any(hole => is_taken[hole]) { free.push(start) }
+  }
+
+  free
+}
+
 // Returns the mass in each hole when the figures are laid over one another.
 pub fn combine(holes: Size, figures: [Figure]) -> List<Int> {
   claim result.size == holes and add_up_to(figures, result)

@@ -7,6 +7,12 @@ test "figures add up where they share a hole" {
   expect take_apart([8, 0, 3, 5, 3, 0]) == [pair, triangle]
 }
 
+test "a figure is free if none of its corners is taken" {
+  is_taken = [false, false, false, false, true, false]
+  expect free_starts(is_taken, 2) == [0, 2]
+  expect free_starts(is_taken, 3) == [1]
+}
+
 test "six tubes on 30 holes balance, though they hold no whole figure" {
   masses = List.filled_by(30, hole => if [5, 6, 12, 18, 24, 25].has(hole) { 1 } else { 0 })
   expect pulls_cancel(masses)

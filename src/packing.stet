@@ -88,12 +88,7 @@ fn Packer.least_harmful_first(self, level: Int, candidates: [Int]) -> List<Int> 
 }
 
 fn Packer.free_starts(self, level: Int) -> List<Int> {
-  var free = List<Int>()
-  for start in 0..@is_taken.size / @demands[level].sides {
-    if not @corners(level, start).any(hole => @is_taken[hole]) { free.push(start) }
-  }
-
-  free
+  figures.free_starts(@is_taken, @demands[level].sides)
 }
 
 fn Packer.mark(edit self, level: Int, start: Int, is_taken: Bool) {

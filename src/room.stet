@@ -4,7 +4,7 @@
 // Figures only join holes of one ring, so each ring is worked out alone: 96 holes are 16 hexagons.
 // The work doubles with each of a ring's largest figures. On up to 100 holes there are ten at most,
 // the heptagons of 70 holes, but on larger rotors there can be far too many.
-import ./figures { corners }
+import ./figures { corners, free_starts }
 import ./primes
 
 // By how many there are of each of the larger figures, the most of the smallest that go with them.
@@ -14,7 +14,7 @@ pub type Room { most: Map<List<Int>, Int> = Map() }
 pub fn Room.new(is_taken: [Bool], all_sides: [Int]) -> Room {
   var room = Room {}
   if all_sides is [sides] {
-    room.add([], free_figures(is_taken, sides).size)
+    room.add([], free_starts(is_taken, sides).size)
     return room
   }
 
@@ -37,7 +37,8 @@ pub fn Room.fits(self, counts: [Int]) -> Bool {
 fn room_in_ring(ring: [Bool], all_sides: [Int]) -> Room {
   last = all_sides.size - 1
   var choices: List<(Int, List<Bool>)> = [(0, ring)]
-  for figure in free_figures(ring, all_sides[last]) {
+  for start in free_starts(ring, all_sides[last]) {
+    figure = corners(ring.size, all_sides[last], start)
     choices += choices.map(((count, is_taken)) => {
       (count + 1, List.filled_by(ring.size, hole => is_taken[hole] or figure.has(hole)))
     })
@@ -49,12 +50,6 @@ fn room_in_ring(ring: [Bool], all_sides: [Int]) -> Room {
   }
 
   room
-}
-
-fn free_figures(is_taken: [Bool], sides: Int) -> List<List<Int>> {
-  List
-    .filled_by(is_taken.size / sides, start => corners(is_taken.size, sides, start))
-    .filter(figure => not figure.any(hole => is_taken[hole]))
 }
 
 fn Room.plus(self, other: Room) -> Room {
