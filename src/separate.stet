@@ -10,7 +10,7 @@ import ./search { Group, Outcome }
 // A figure that has no holes yet. Its level is the position of its sides among the rotor's primes.
 data Shape { level: Int, mass: Int }
 
-type Splitter {
+type GroupSplitter {
   is_blocked: [Bool],
   groups: List<Group>,
   padding: List<Int>,       // By a number of tubes, the fewest more that make up whole figures.
@@ -27,7 +27,7 @@ pub fn search(job: Job, max_dummies: Size, steps: Size) -> Outcome<List<Figure>>
   sides = primes.dividing(job.holes())
   groups = search.groups_of(job)
   padding = padding_table(sides, job.samples.size)
-  var splitter = Splitter {
+  var splitter = GroupSplitter {
     is_blocked: job.is_blocked,
     padding_from: List.filled_by(groups.size + 1, at => groups[at..].sum(g => padding[g.count])),
     groups,
@@ -51,7 +51,7 @@ fn padding_table(sides: [Int], max_tubes: Size) -> List<Int> {
   padding
 }
 
-fn Splitter.start_group(edit self, group: Int, dummies: Int) {
+fn GroupSplitter.start_group(edit self, group: Int, dummies: Int) {
   if dummies + @padding_from[group] > @max_dummies { return }
 
   // Whether figures fit depends only on how many there are of each kind, and not on their masses.
@@ -69,7 +69,7 @@ fn Splitter.start_group(edit self, group: Int, dummies: Int) {
 
 // Tries each way to put a group's last tubes in figures of this level or higher. Dummies take any
 // corners that are over.
-fn Splitter.split(edit self, group: Int, tubes: Int, lowest_level: Int, dummies: Int) {
+fn GroupSplitter.split(edit self, group: Int, tubes: Int, lowest_level: Int, dummies: Int) {
   if tubes <= 0 { return @start_group(group + 1, dummies - tubes) }
   for level in lowest_level..@demands.size {
     @budget.spend(1)
@@ -82,7 +82,7 @@ fn Splitter.split(edit self, group: Int, tubes: Int, lowest_level: Int, dummies:
   }
 }
 
-fn Splitter.place_shapes(edit self, dummies: Int) {
+fn GroupSplitter.place_shapes(edit self, dummies: Int) {
   var starts = packing.pack(@is_blocked, @demands, edit @budget) else return
   var figures = List<Figure>()
   for shape in @shapes {

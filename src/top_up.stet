@@ -15,7 +15,7 @@ import ./search { Cost, Outcome }
 
 // On up to this many holes, a Room says what fits, and the states are few enough to visit them all.
 // So there the search has no limit on its steps.
-const max_small_rotor = 100
+const max_tabulated_holes = 100
 
 // A draft takes far more time and memory than a step of the other searches does.
 const steps_per_draft = 50
@@ -39,9 +39,12 @@ data Draft { state: State, last: Run?, cost: Cost, rank: Rank }
 data Rank { least_cost: Cost, runs_behind: Int, level: Int }
 Rank is Ordered
 
-type Rotor = small(Room) | large(Budget)
+// How it finds out whether a split's figures fit, and whether its steps are counted.
+type Method =
+  | tabulated(Room)   // It looks them up, and has no limit.
+  | budgeted(Budget)  // It tries to pack them, and all of its steps come out of this budget.
 
-type Splitter {
+type RunSplitter {
   is_blocked: [Bool],
   sides: List<Int>,
   order: List<Int>,   // The samples' positions in the job, from the lightest up.
@@ -50,7 +53,7 @@ type Splitter {
   max_dummies: Int,
   last_runs: Map<State, Run?> = Map(),  // How the cheapest draft to reach each state got there.
   misfits: List<List<Int>> = [],        // Counts that don't fit, so that no higher ones do.
-  rotor: Rotor,
+  method: Method,
 }
 
 pub fn search(job: Job, max_top_up: Mass, max_dummies: Size, steps: Size) -> Outcome<Proposal> {
@@ -59,17 +62,17 @@ pub fn search(job: Job, max_top_up: Mass, max_dummies: Size, steps: Size) -> Out
 
   order = List.filled_by(job.samples.size, at => at).sorted_by(at => job.samples[at].mass)
   sides = primes.dividing(job.holes())
-  var splitter = Splitter {
+  var splitter = RunSplitter {
     is_blocked: job.is_blocked,
     sides,
     masses: order.map(at => Int(job.samples[at].mass)),
     order,
     max_top_up,
     max_dummies: min(max_dummies, job.usable_holes() - job.samples.size),
-    rotor: if job.holes() <= max_small_rotor {
-      :small(Room(job.is_blocked, sides))
+    method: if job.holes() <= max_tabulated_holes {
+      :tabulated(Room(job.is_blocked, sides))
     } else {
-      :large(Budget(steps))
+      :budgeted(Budget(steps))
     },
   }
 
@@ -77,7 +80,7 @@ pub fn search(job: Job, max_top_up: Mass, max_dummies: Size, steps: Size) -> Out
   Outcome { best, is_finished: true }
 }
 
-fn Splitter.find_best(edit self) -> Proposal? {
+fn RunSplitter.find_best(edit self) -> Proposal? {
   least_from = @least_costs()
   var drafts = Heap<Draft>()
   drafts.push(
@@ -108,8 +111,8 @@ fn Splitter.find_best(edit self) -> Proposal? {
   }
 }
 
-fn Splitter.spend(edit self, steps: Size) {
-  if edit @rotor is :large(budget) { budget.spend(steps) }
+fn RunSplitter.spend(edit self, steps: Size) {
+  if edit @method is :budgeted(budget) { budget.spend(steps) }
 }
 
 fn goes_first(a: Draft, b: Draft) -> Bool { a.rank < b.rank }
@@ -126,7 +129,7 @@ fn Draft.with_run(self, run: Run, least_cost: Cost) -> Draft {
 }
 
 // Returns, for each sample, the least that it and the heavier ones would cost if any figures fit.
-fn Splitter.least_costs(edit self) -> List<Cost> {
+fn RunSplitter.least_costs(edit self) -> List<Cost> {
   var least_from = List.filled(@masses.size + 1, Cost {})
   for first in reverse 0..@masses.size {
     costs = @runs_from(first).map(run => run.cost.plus(least_from[run.end]))
@@ -136,7 +139,7 @@ fn Splitter.least_costs(edit self) -> List<Cost> {
   least_from
 }
 
-fn Splitter.runs_from(edit self, first: Int) -> List<Run> {
+fn RunSplitter.runs_from(edit self, first: Int) -> List<Run> {
   var runs = List<Run>()
   for level, sides in @sides {
     var weighed = 0
@@ -153,7 +156,7 @@ fn Splitter.runs_from(edit self, first: Int) -> List<Run> {
   runs
 }
 
-fn Splitter.is_known_misfit(edit self, counts: [Int]) -> Bool {
+fn RunSplitter.is_known_misfit(edit self, counts: [Int]) -> Bool {
   @spend(@misfits.size)
   @misfits.any(misfit => is_within(misfit, counts))
 }
@@ -167,7 +170,7 @@ fn is_within(lower: [Int], counts: [Int]) -> Bool {
 }
 
 // Finds holes for a whole split. Of two figures of one level, the lighter gets the lower start.
-fn Splitter.place(edit self, whole: State) -> Proposal? {
+fn RunSplitter.place(edit self, whole: State) -> Proposal? {
   starts = (try @pack(whole.counts)).map(found => found.sorted())
   var state = whole, figures = List<Figure>(), buffers = List.filled(@masses.size, 0)
   while @last_runs[state] is some(run) {
@@ -182,11 +185,11 @@ fn Splitter.place(edit self, whole: State) -> Proposal? {
   Proposal { figures, buffers }
 }
 
-fn Splitter.pack(edit self, counts: [Int]) -> List<List<Int>>? {
+fn RunSplitter.pack(edit self, counts: [Int]) -> List<List<Int>>? {
   demands = List.filled_by(@sides.size, at => Demand { sides: @sides[at], count: counts[at] })
-  match edit @rotor {
-    :small(room) if room.fits(counts) => packing.pack_directly(@is_blocked, demands)
-    :small(_) => none
-    :large(budget) => packing.pack(@is_blocked, demands, edit budget)
+  match edit @method {
+    :tabulated(room) if room.fits(counts) => packing.pack_directly(@is_blocked, demands)
+    :tabulated(_) => none
+    :budgeted(budget) => packing.pack(@is_blocked, demands, edit budget)
   }
 }
