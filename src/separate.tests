@@ -1,14 +1,10 @@
-import ./figures
 import ./helpers { job_of }
-import ./layout
+import ./search { verified_dummies }
 
 const enough_steps = 10_000_000
 
-// Returns none if the search finds no layout. One that it finds has to pass the check.
 fn dummies_used(job: Job, max_dummies: Size = 1000) -> Int? {
-  best = try search(job, max_dummies, enough_steps).best
-  verified = layout.verify(job, figures.combine(job.holes(), best), job.no_buffers())
-  verified.dummy_count()
+  verified_dummies(job, search(job, max_dummies, enough_steps))
 }
 
 test "splits five tubes into a pair and a triangle" {

@@ -1,18 +1,15 @@
 import random
 import ./helpers { can_balance, job_of }
 import ./job { Sample, max_holes }
-import ./layout
 import ./polynomial
+import ./search { verified_dummies }
 
 fn search_all(job: Job, max_dummies: Size) -> Outcome<List<Figure>> {
   search(job, primes.dividing(job.holes()), max_dummies, 10_000_000)
 }
 
-// Returns none if the search finds no layout. One that it finds has to pass the check.
 fn dummies_used(job: Job, max_dummies: Size = 1000) -> Int? {
-  best = try search_all(job, max_dummies).best
-  verified = layout.verify(job, figures.combine(job.holes(), best), job.no_buffers())
-  verified.dummy_count()
+  verified_dummies(job, search_all(job, max_dummies))
 }
 
 test "lays a pair over a triangle" {

@@ -1,17 +1,16 @@
 import random
 import ./helpers { best_topped_up, enlarged, job_of }
-import ./layout
+import ./search { verified_cost }
 
 const default_steps = 20_000_000
 
-// The dummies and the buffer of the layout that the search finds, which has to pass the check.
+// The dummies and the buffer of the layout that the search finds, which has to finish.
 fn cost_of(job: Job, max_top_up: Mass, max_dummies: Size = 1000) -> (Int, Int)? {
   outcome = search(job, max_top_up, max_dummies, default_steps)
   expect outcome.is_finished
   best = try outcome.best
-  verified = layout.verify(job, figures.combine(job.holes(), best.figures), best.buffers)
   expect best.buffers.all(buffer => buffer <= max_top_up)
-  (verified.dummy_count(), best.buffers.sum())
+  verified_cost(job, best.figures, best.buffers)
 }
 
 test "pairs neighbors, and gives the lighter pair the lower holes" {
