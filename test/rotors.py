@@ -1,45 +1,31 @@
 #!/usr/bin/env python3
 """Runs the built program on real and on the largest rotors, and checks what it prints against the
 arguments, by trigonometry."""
-import cmath
 import collections
-import os
 import random
 import re
-import subprocess
+
+import command
 
 
 def check(holes, masses, blocked=(), max_dummies=None, first=None):
     """The masses are in milligrams, and the holes are counted from 1."""
-    command = [os.environ["PROGRAM"], str(holes)] + [f"{mass / 1000:.3f}" for mass in masses]
-    if blocked:
-        command += ["--blocked", ",".join(map(str, blocked))]
-    if first:
-        command += ["--first", str(first)]
-    run = subprocess.run(command, capture_output=True, text=True, timeout=120)
-    assert run.returncode == 0, (command, run.stderr)
+    done = command.run(holes, masses, blocked, first=first)
+    tubes = command.balanced_tubes(done, holes, blocked)
 
-    rows = re.findall(r"^ *(\d+)  ([SD]\d+) +(\d+)\.(\d{3}) g", run.stdout, re.MULTILINE)
-    tubes = [(int(hole), label, int(grams + milligrams)) for hole, label, grams, milligrams in rows]
-    used = [hole for hole, _, _ in tubes]
-    assert len(set(used)) == len(used), command
-    assert all(1 <= hole <= holes and hole not in blocked for hole in used), command
+    samples = sorted((tube.number, tube.mass) for tube in tubes if tube.kind == "S")
+    assert samples == list(enumerate(masses, 1)), done.args
+    assert first is None or command.Tube(first, "S", 1, masses[0]) in tubes, done.args
+    dummies = [tube.mass for tube in tubes if tube.kind == "D"]
+    assert all(min(masses) <= mass <= max(masses) for mass in dummies), done.args
+    assert max_dummies is None or len(dummies) <= max_dummies, (done.args, len(dummies))
 
-    samples = sorted((int(label[1:]), mass) for _, label, mass in tubes if label[0] == "S")
-    assert samples == list(enumerate(masses, 1)), command
-    assert first is None or (first, "S1", masses[0]) in tubes, command
-    dummies = [mass for _, label, mass in tubes if label[0] == "D"]
-    assert all(min(masses) <= mass <= max(masses) for mass in dummies), command
-    assert max_dummies is None or len(dummies) <= max_dummies, (command, len(dummies))
+    drawn = re.findall(r"(\d+):([SD]\d+|##)", done.stdout)
+    listed = [(tube.hole, f"{tube.kind}{tube.number}") for tube in tubes]
+    listed += [(hole, "##") for hole in blocked]
+    assert sorted((int(hole), label) for hole, label in drawn) == sorted(listed), done.args
 
-    pull = sum(mass * cmath.exp(2j * cmath.pi * hole / holes) for hole, _, mass in tubes)
-    assert abs(pull) < 1e-13 * sum(mass for _, _, mass in tubes), (command, pull)
-
-    drawn = re.findall(r"(\d+):([SD]\d+|##)", run.stdout)
-    listed = [(hole, label) for hole, label, _ in tubes] + [(hole, "##") for hole in blocked]
-    assert sorted((int(hole), label) for hole, label in drawn) == sorted(listed), command
-
-    assert figure_totals(holes, run.stdout) == {hole: mass for hole, _, mass in tubes}, command
+    assert figure_totals(holes, done.stdout) == {tube.hole: tube.mass for tube in tubes}, done.args
 
 
 def figure_totals(holes, output):

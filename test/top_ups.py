@@ -2,33 +2,25 @@
 """Runs the built program with --top-up on nearly full rotors. On up to 100 holes, its answers are
 compared with a model that tabulates every split of the sorted samples, and every mix of figures
 that fits. Smaller loads are compared with trying everything in src/top_up.tests."""
-import cmath
 import itertools
 import math
-import os
 import random
 import re
-import subprocess
+
+import command
 
 
 def run(holes, masses, blocked, top_up):
     """Returns the layout's dummies and buffer, or else the refusal. Holes are counted from 0."""
-    command = [os.environ["PROGRAM"], str(holes)] + [f"{mass / 1000:.3f}" for mass in masses]
-    command += [f"--blocked={hole + 1}" for hole in blocked]
-    command += [f"--top-up={top_up / 1000:.3f}"] if top_up else []
-    done = subprocess.run(command, capture_output=True, text=True, timeout=120)
-    if done.returncode != 0:
-        assert done.returncode == 1, (command, done.stderr)
+    numbers = [hole + 1 for hole in blocked]
+    done = command.run(holes, masses, numbers, top_up)
+    if done.returncode == 1:
         return done.stderr
 
-    rows = re.findall(r"^ *(\d+)  ([SD])(\d+) +(\d+)\.(\d{3}) g", done.stdout, re.MULTILINE)
-    tubes = {int(row[0]) - 1: int(row[3] + row[4]) for row in rows}
-    assert len(tubes) == len(rows) and not set(tubes) & set(blocked), command
-    pull = sum(mass * cmath.exp(2j * cmath.pi * hole / holes) for hole, mass in tubes.items())
-    assert abs(pull) < 1e-13 * sum(tubes.values()), command
-    buffers = [int(r[3] + r[4]) - masses[int(r[2]) - 1] for r in rows if r[1] == "S"]
-    assert len(buffers) == len(masses) and all(0 <= b <= top_up for b in buffers), command
-    return len(rows) - len(masses), sum(buffers)
+    tubes = command.balanced_tubes(done, holes, numbers)
+    buffers = [tube.mass - masses[tube.number - 1] for tube in tubes if tube.kind == "S"]
+    assert len(buffers) == len(masses) and all(0 <= b <= top_up for b in buffers), done.args
+    return len(tubes) - len(masses), sum(buffers)
 
 
 def named_top_up(refusal):
