@@ -7,7 +7,7 @@ import ./primes
 import ./search { Cost, Outcome }
 import ./separate
 import ./stacked
-import ./top_up { Proposal }
+import ./top_up
 
 // How the searches without dummies failed: they ruled out every layout, or one ran out of steps.
 pub type Setback = ruled_out | stopped_early
@@ -159,19 +159,12 @@ fn attempt(job: Job, steps: Size, max_top_up: Mass?) -> Plan {
   if job.samples.size > job.usable_holes() { fail Refusal.too_many_samples }
 
   alone = search_without_dummies(job, steps)
-  if alone.best is some(best) {
-    layout = verified(job, best)
-    if layout.dummy_count() > 0 { panic("the search without dummies used one") }
-    return Plan { layout, figures: best, setback: none }
-  }
+  if alone.best is some(best) { return best }
 
   // If the search as weighed stopped early, the one with dummies may yet find a layout that needs
   // neither dummies nor buffer. So only a finished one lets top-ups win at once.
   topped = search_with_top_ups(job, max_top_up, 0, steps)
-  if alone.is_finished and topped.best is some(best) {
-    layout = verified_top_ups(job, best, max_top_up, 0)
-    return Plan { layout, figures: best.figures, setback: :ruled_out }
-  }
+  if alone.is_finished and topped.best is some(best) { return Plan { ..best, setback: :ruled_out } }
 
   if alone.is_finished and topped.is_finished and job.samples.size == job.usable_holes() {
     fail Refusal.no_layout(:ruled_out, true, least_top_up(job, max_top_up, steps))
@@ -189,9 +182,9 @@ fn attempt(job: Job, steps: Size, max_top_up: Mass?) -> Plan {
     }
 
     if mixed.best is some(best) {
-      layout = verified_top_ups(job, best, max_top_up, max_dummies)
-      setback = setback_of(alone.is_finished and (topped.is_finished or layout.dummy_count() == 0))
-      return Plan { layout, figures: best.figures, setback }
+      setback =
+        setback_of(alone.is_finished and (topped.is_finished or best.layout.dummy_count() == 0))
+      return Plan { ..best, setback }
     }
 
     is_finished = is_finished and mixed.is_finished
@@ -200,7 +193,7 @@ fn attempt(job: Job, steps: Size, max_top_up: Mass?) -> Plan {
   setback = setback_of(alone.is_finished and topped.is_finished)
   best = padded.best
     else fail Refusal.no_layout(setback, is_finished, least_top_up(job, max_top_up, steps))
-  Plan { layout: verified(job, best), figures: best, setback }
+  Plan { ..best, setback }
 }
 
 pub proof fn top_ups_never_cost_a_layout_or_add_a_dummy(job: Job, steps: Size, max_top_up: Mass) {
@@ -272,44 +265,51 @@ fn setback_of(is_finished: Bool) -> Setback {
   if is_finished { :ruled_out } else { :stopped_early }
 }
 
-fn verified_top_ups(job: Job, proposal: Proposal, max_top_up: Mass?, max_dummies: Size) -> Layout {
-  layout = verified_with(job, proposal.figures, proposal.buffers)
-  most = max_top_up else panic("there are only top-ups if they're allowed")
-  if layout.dummy_count() > max_dummies or layout.buffers.any(buffer => buffer > most) {
-    panic("the search with top-ups went past its limits")
-  }
+// The plan for a layout that a search proposed. A flaw in it would be a bug in that search.
+fn verified(job: Job, figures: [Figure], buffers: [Int]) -> Plan {
+  claim result.layout.job == job and result.layout.buffers == buffers
+  claim result.figures == figures and result.setback is none
 
-  layout
-}
-
-fn verified(job: Job, figures: [Figure]) -> Layout {
-  claim result.job == job and add_up_to(figures, result.masses)
-
-  verified_with(job, figures, job.no_buffers())
-}
-
-fn verified_with(job: Job, figures: [Figure], buffers: [Int]) -> Layout {
-  claim result.job == job and add_up_to(figures, result.masses) and result.buffers == buffers
-
-  verify(job, combine(job.holes(), figures), buffers) catch flaw {
+  layout = verify(job, combine(job.holes(), figures), buffers) catch flaw {
     panic("a search proposed a layout with this flaw: {flaw}")
   }
+
+  Plan { layout, figures, setback: none }
 }
 
-fn dummies_to_beat(job: Job, outcome: Outcome<List<Figure>>) -> Size {
-  if outcome.best is some(best) { verified(job, best).dummy_count() } else { job.holes() }
+// Has any layout verified that a search found for the samples as weighed.
+fn as_plan(job: Job, outcome: Outcome<List<Figure>>) -> Outcome<Plan> {
+  figures = outcome.best else return Outcome { best: none, is_finished: outcome.is_finished }
+  Outcome { best: verified(job, figures, job.no_buffers()), is_finished: outcome.is_finished }
 }
 
+fn dummies_to_beat(job: Job, outcome: Outcome<Plan>) -> Size {
+  if outcome.best is some(best) { best.layout.dummy_count() } else { job.holes() }
+}
+
+// Without a `max_top_up`, there's nothing to search.
 fn search_with_top_ups(
   job: Job,
   max_top_up: Mass?,
   max_dummies: Size,
   steps: Size,
-) -> Outcome<Proposal> {
-  claim if max_top_up is some(allowed) { result == top_up.search(job, allowed, max_dummies, steps) }
+) -> Outcome<Plan> {
+  claim if max_top_up is some(allowed) {
+    proposed = top_up.search(job, allowed, max_dummies, steps)
+    result.is_finished == proposed.is_finished
+      and result.best?.figures == proposed.best?.figures
+      and result.best?.layout.buffers == proposed.best?.buffers
+  }
 
   most = max_top_up else return Outcome { best: none, is_finished: true }
-  top_up.search(job, most, max_dummies, steps)
+  outcome = top_up.search(job, most, max_dummies, steps)
+  proposal = outcome.best else return Outcome { best: none, is_finished: outcome.is_finished }
+  best = verified(job, proposal.figures, proposal.buffers)
+  if best.layout.dummy_count() > max_dummies or best.layout.buffers.any(buffer => buffer > most) {
+    panic("the search with top-ups went past its limits")
+  }
+
+  Outcome { best, is_finished: outcome.is_finished }
 }
 
 // Bisects for the least top-up above a refused one that gives a layout. Each try is the very search
@@ -339,23 +339,28 @@ fn least_top_up(job: Job, refused: Mass?, steps: Size) -> Mass? {
 }
 
 // Separate figures go first, since they're the easiest to check by eye.
-fn search_without_dummies(job: Job, steps: Size) -> Outcome<List<Figure>> {
+fn search_without_dummies(job: Job, steps: Size) -> Outcome<Plan> {
   // It never drops a layout that one of its searches found.
   claim (result.best is none) == has_found_nothing()
 
   // It only gives up with the answer of a search that had figures of all the rotor's primes.
   claim if result.best is none {
+    answer: Outcome<List<Figure>> = Outcome { best: none, is_finished: result.is_finished }
     if primes.dividing(job.holes()).size == 1 {
-      separate.search(job, 0, steps) returned result
+      separate.search(job, 0, steps) returned answer
     } else {
-      stacked.search(job, primes.dividing(job.holes()), 0, steps) returned result
+      stacked.search(job, primes.dividing(job.holes()), 0, steps) returned answer
     }
   }
 
-  var outcome = separate.search(job, 0, steps)
+  var outcome = as_plan(job, separate.search(job, 0, steps))
   for sides in stackable_sides(job) {
     if outcome.best is not none { break }
-    outcome = stacked.search(job, sides, 0, steps)
+    outcome = as_plan(job, stacked.search(job, sides, 0, steps))
+  }
+
+  if outcome.best is some(best) and best.layout.dummy_count() > 0 {
+    panic("the search without dummies used one")
   }
 
   // The last search covers every layout, so if it finished, it doesn't matter whether the others
@@ -364,7 +369,7 @@ fn search_without_dummies(job: Job, steps: Size) -> Outcome<List<Figure>> {
 }
 
 // Each search has to use fewer dummies than the best before it.
-fn search_with_dummies(job: Job, steps: Size) -> Outcome<List<Figure>> {
+fn search_with_dummies(job: Job, steps: Size) -> Outcome<Plan> {
   claim (result.best is none) == has_found_nothing()
   claim result.is_finished
     == ((every separate.search returned found { found.is_finished })
@@ -377,15 +382,11 @@ fn search_with_dummies(job: Job, steps: Size) -> Outcome<List<Figure>> {
       and (sides.size == 1 or stacked.search(job, sides, job.holes() - 1, steps) called)
   }
 
-  var outcome = separate.search(job, job.holes(), steps)
+  var outcome = as_plan(job, separate.search(job, job.holes(), steps))
   for sides in stackable_sides(job) {
     to_beat = dummies_to_beat(job, outcome)
     if to_beat == 0 { break }
-    next = stacked.search(job, sides, to_beat - 1, steps)
-    outcome = Outcome {
-      best: next.best else outcome.best,
-      is_finished: outcome.is_finished and next.is_finished,
-    }
+    outcome = outcome.followed_by(as_plan(job, stacked.search(job, sides, to_beat - 1, steps)))
   }
 
   outcome

@@ -2,6 +2,7 @@ import random
 import ./figures { corners }
 import ./helpers { all_holes_but, best_topped_up, can_balance, enlarged, job_of, pulls_cancel }
 import ./job { max_holes }
+import ./search { verified_dummies }
 
 const enough_steps = 10_000_000
 
@@ -94,7 +95,7 @@ test "samples that are known to balance are never ruled out" (
   job = job_of(holes, masses.filter(mass => mass > 0), spare)
   outcome = search_without_dummies(job, 200_000)
   expect outcome.best is not none or not outcome.is_finished
-  if outcome.best is some(best) { expect verified(job, best).dummy_count() == 0 }
+  if outcome.best is some(best) { expect best.layout.dummy_count() == 0 }
 }
 
 test "a pair over a heptagon balances on 210 holes, where no other holes are usable" {
@@ -178,11 +179,7 @@ test "samples that are known to balance are never ruled out, and nearly always p
       job = random_job(combine(holes, random_figures(holes, edit rng)), edit rng)
       outcome = search_without_dummies(job, 200_000)
       expect outcome.best is not none or not outcome.is_finished
-      if outcome.best is some(best) {
-        expect verified(job, best).dummy_count() == 0
-      } else {
-        stopped += 1
-      }
+      if outcome.best is some(best) { expect best.layout.dummy_count() == 0 } else { stopped += 1 }
     }
   }
 
@@ -229,9 +226,9 @@ test "with dummies, figures only share a hole if that saves one" {
     for _ in 0..100 {
       masses = List.filled_by(1 + rng.below(holes / 2), _ => 1 + rng.below(6))
       job = job_of(holes, masses, List.filled_by(rng.below(3), _ => rng.below(holes)))
-      apart = separate.search(job, holes, enough_steps).best else continue
+      apart = verified_dummies(job, separate.search(job, holes, enough_steps)) else continue
       planned = plan(job, enough_steps)
-      saved = verified(job, apart).dummy_count() - planned.layout.dummy_count()
+      saved = apart - planned.layout.dummy_count()
       expect saved > 0 or (saved == 0 and not shares_a_hole(holes, planned.figures))
     }
   }
@@ -267,7 +264,7 @@ fn random_load(holes: Int, edit rng: random.Rng) -> List<Int> {
 // For a job that this many dummies do balance, so the search may only do worse by stopping early.
 fn is_placed(job: Job, dummies: Int, steps: Size) -> Bool {
   outcome = search_with_dummies(job, steps)
-  if outcome.best is some(best) and verified(job, best).dummy_count() <= dummies { return true }
+  if outcome.best is some(best) and best.layout.dummy_count() <= dummies { return true }
   expect not outcome.is_finished
   false
 }

@@ -17,6 +17,12 @@ pub data Outcome<T> {
   is_finished: Bool,  // False if the search ran out of steps.
 }
 
+// The outcome of this search and then `next`, which was only looking for a cheaper layout.
+pub fn Outcome.followed_by(take self, take next: Outcome<T>) -> Outcome<T> {
+  is_finished = @is_finished and next.is_finished
+  if next.best is none { Outcome { ..self, is_finished } } else { Outcome { ..next, is_finished } }
+}
+
 // Groups with even counts come first, since they pair off among themselves, and then larger ones.
 pub fn groups_of(job: Job) -> List<Group> {
   var counts = Map<Int, Int>()
