@@ -24,6 +24,9 @@ pub fn Job.holes(self) -> Size { @is_blocked.size }
 
 pub fn Job.usable_holes(self) -> Size { @is_blocked.count(is_blocked => not is_blocked) }
 
+// Whether a usable hole is left for a dummy.
+pub fn Job.has_spare_hole(self) -> Bool { @samples.size < @usable_holes() }
+
 pub fn Job.no_buffers(self) -> List<Int> { List.filled(@samples.size, 0) }
 
 pub fn Job.can_fill_dummy(self, mass: Int) -> Bool { @lightest_dummy <= mass <= @heaviest_dummy }

@@ -88,15 +88,19 @@ fn Plan.cost(self) -> Cost {
 
 fn Plan.widened(self, job: Job) -> Plan { Plan { ..self, layout: @layout.widened(job) } }
 
-// Runs the searches with just this job's dummy limits.
+// Runs the searches with just this job's dummy limits, in this order:
+// 1. The samples as weighed.
+// 2. Top-ups alone.
+// 3. Dummies alone.
+// 4. Top-ups with fewer dummies than that took.
 fn attempt(job: Job, steps: Size, max_top_up: Mass?) -> Plan {
   claim if succeeds { result.layout.job == job }
   claim if succeeds {
     every buffer in result.layout.buffers { buffer <= (max_top_up else 0) }
   }
 
-  claim before search_with_dummies(padded_job, limit) {
-    search_without_dummies(padded_job, limit) returned Outcome { best: none, .. }
+  claim before search_with_dummies(given, limit) {
+    search_without_dummies(given, limit) returned Outcome { best: none, .. }
   }
 
   claim if succeeds and result.layout.dummy_count() > 0 {
@@ -139,11 +143,11 @@ fn attempt(job: Job, steps: Size, max_top_up: Mass?) -> Plan {
   // finished. They're only left out if the samples are ruled out, and no hole is left for a dummy.
   claim if fails Refusal.no_layout(setback, is_finished, _)
       and (setback == :stopped_early or job.samples.size < job.is_blocked.count_of(false)) {
-    padded = search_with_dummies(job, steps)
-    mixed = search_with_top_ups(job, max_top_up, job.holes() - 1, steps)
-    padded.best is none
-      and mixed.best is none
-      and is_finished == (padded.is_finished and mixed.is_finished)
+    dummies_alone = search_with_dummies(job, steps)
+    both = search_with_top_ups(job, max_top_up, job.holes() - 1, steps)
+    dummies_alone.best is none
+      and both.best is none
+      and is_finished == (dummies_alone.is_finished and both.is_finished)
   }
 
   claim if fails Refusal.no_layout(_, _, enough) { enough == least_top_up(job, max_top_up, steps) }
@@ -158,75 +162,57 @@ fn attempt(job: Job, steps: Size, max_top_up: Mass?) -> Plan {
 
   if job.samples.size > job.usable_holes() { fail Refusal.too_many_samples }
 
-  alone = search_without_dummies(job, steps)
-  if alone.best is some(best) { return best }
+  as_weighed = search_without_dummies(job, steps)
+  if as_weighed.best is some(best) { return best }
 
-  // If the search as weighed stopped early, the one with dummies may yet find a layout that needs
-  // neither dummies nor buffer. So only a finished one lets top-ups win at once.
-  topped = search_with_top_ups(job, max_top_up, 0, steps)
-  if alone.is_finished and topped.best is some(best) { return Plan { ..best, setback: :ruled_out } }
-
-  if alone.is_finished and topped.is_finished and job.samples.size == job.usable_holes() {
-    fail Refusal.no_layout(:ruled_out, true, least_top_up(job, max_top_up, steps))
+  top_ups_alone = search_with_top_ups(job, max_top_up, 0, steps)
+  outcome = if should_try_dummies(job, as_weighed, top_ups_alone) {
+    try_dummies(job, max_top_up, top_ups_alone, steps)
+  } else {
+    copy top_ups_alone
   }
 
-  padded = search_with_dummies(job, steps)
-  to_beat = dummies_to_beat(job, padded)
-  var is_finished = padded.is_finished
-  if to_beat > 0 {
-    max_dummies = if topped.best is none { to_beat - 1 } else { 0 }
-    mixed = if topped.best is none {
-      search_with_top_ups(job, max_top_up, max_dummies, steps)
-    } else {
-      topped
-    }
-
-    if mixed.best is some(best) {
-      setback =
-        setback_of(alone.is_finished and (topped.is_finished or best.layout.dummy_count() == 0))
-      return Plan { ..best, setback }
-    }
-
-    is_finished = is_finished and mixed.is_finished
-  }
-
-  setback = setback_of(alone.is_finished and topped.is_finished)
-  best = padded.best
-    else fail Refusal.no_layout(setback, is_finished, least_top_up(job, max_top_up, steps))
+  setback = setback_of(as_weighed, top_ups_alone, outcome)
+  best = outcome.best
+    else fail Refusal.no_layout(setback, outcome.is_finished, least_top_up(job, max_top_up, steps))
   Plan { ..best, setback }
 }
 
-pub proof fn top_ups_never_cost_a_layout_or_add_a_dummy(job: Job, steps: Size, max_top_up: Mass) {
-  claim if plan(job, steps, max_top_up) fails _ { not (plan(job, steps, none) returns _) }
-  claim if plan(job, steps, none) returns without and plan(job, steps, max_top_up) returns allowed {
-    allowed.layout.dummy_count() <= without.layout.dummy_count()
-  }
+fn should_try_dummies(job: Job, as_weighed: Outcome<Plan>, top_ups_alone: Outcome<Plan>) -> Bool {
+  // The search with dummies may yet find a layout that needs neither dummies nor buffer, if the one
+  // as weighed stopped early. So only a finished one lets top-ups win at once.
+  if not as_weighed.is_finished { return true }
+  if top_ups_alone.best is not none { return false }
+
+  // On a full rotor, the searches with dummies could only repeat those that have finished. If they
+  // then ran out of steps, the refusal would advise more effort, which can't help.
+  job.has_spare_hole() or not top_ups_alone.is_finished
 }
 
-// `plain` has the dummy limits that you get by giving neither, and `limited` has any others.
-pub proof fn limits_never_cost_a_layout_or_add_a_dummy(
-  plain: Job,
-  limited: Job,
-  steps: Size,
+// Tries dummies alone, and then dummies with top-ups. Buffer is only used if it saves a dummy.
+fn try_dummies(
+  job: Job,
   max_top_up: Mass?,
-) {
-  require limited.is_blocked == plain.is_blocked and limited.samples == plain.samples
-  require plain.samples.map(sample => sample.mass).min() == plain.lightest_dummy
-  require plain.samples.map(sample => sample.mass).max() == plain.heaviest_dummy
-  claim if plan(limited, steps, max_top_up) fails _ {
-    not (plan(plain, steps, max_top_up) returns _)
-  }
-
-  claim if plan(plain, steps, max_top_up) returns without
-      and plan(limited, steps, max_top_up) returns given {
-    given.layout.dummy_count() <= without.layout.dummy_count()
-  }
+  top_ups_alone: Outcome<Plan>,
+  steps: Size,
+) -> Outcome<Plan> {
+  dummies_alone = search_with_dummies(job, steps)
+  to_beat = dummies_to_beat(job, dummies_alone)
+  if to_beat == 0 { return dummies_alone }
+  if top_ups_alone.best is not none { return top_ups_alone }
+  dummies_alone.followed_by(search_with_top_ups(job, max_top_up, to_beat - 1, steps))
 }
 
-pub proof fn a_named_top_up_gives_a_layout(job: Job, steps: Size, given: Mass?) {
-  claim if plan(job, steps, given) fails Refusal.no_layout(_, _, some(amount)) {
-    not (plan(job, steps, amount) fails _)
-  }
+// A layout with no dummies only follows from the failure of the search as weighed. Dummies, or a
+// refusal, follow from that of the search with top-ups alone too.
+fn setback_of(
+  as_weighed: Outcome<Plan>,
+  top_ups_alone: Outcome<Plan>,
+  outcome: Outcome<Plan>,
+) -> Setback {
+  needs_no_dummies = outcome.best is some(best) and best.layout.dummy_count() == 0
+  is_ruled_out = as_weighed.is_finished and (needs_no_dummies or top_ups_alone.is_finished)
+  if is_ruled_out { :ruled_out } else { :stopped_early }
 }
 
 // Turns the plan clockwise until the first sample is in `hole`, unless a blocked hole is in the
@@ -259,10 +245,6 @@ pub fn Plan.starting_at(self, hole: Size) -> Plan {
   // Each hole gets its figures and its mass from the same hole further back.
   proof figures.still_add_up(@figures, @layout.masses, moved, turned.masses, turn)
   Plan { layout: turned, figures: moved, setback: @setback }
-}
-
-fn setback_of(is_finished: Bool) -> Setback {
-  if is_finished { :ruled_out } else { :stopped_early }
 }
 
 // The plan for a layout that a search proposed. A flaw in it would be a bug in that search.
@@ -375,6 +357,11 @@ fn search_with_dummies(job: Job, steps: Size) -> Outcome<Plan> {
     == ((every separate.search returned found { found.is_finished })
       and (every stacked.search returned found { found.is_finished }))
 
+  // Its layout is for this job, with the samples as weighed.
+  claim if result.best is some(best) {
+    best.layout.job == job and best.layout.buffers == job.no_buffers()
+  }
+
   // Before it gives up, it has allowed a dummy in every hole but one, with all the rotor's primes.
   claim if result.best is none {
     sides = primes.dividing(job.holes())
@@ -398,4 +385,37 @@ fn search_with_dummies(job: Job, steps: Size) -> Outcome<Plan> {
 fn stackable_sides(job: Job) -> List<List<Int>> {
   sides = primes.dividing(job.holes())
   List.filled_by(sides.size - 1, at => copy sides[..at + 2])
+}
+
+pub proof fn top_ups_never_cost_a_layout_or_add_a_dummy(job: Job, steps: Size, max_top_up: Mass) {
+  claim if plan(job, steps, max_top_up) fails _ { not (plan(job, steps, none) returns _) }
+  claim if plan(job, steps, none) returns without and plan(job, steps, max_top_up) returns allowed {
+    allowed.layout.dummy_count() <= without.layout.dummy_count()
+  }
+}
+
+// `plain` has the dummy limits that you get by giving neither, and `limited` has any others.
+pub proof fn limits_never_cost_a_layout_or_add_a_dummy(
+  plain: Job,
+  limited: Job,
+  steps: Size,
+  max_top_up: Mass?,
+) {
+  require limited.is_blocked == plain.is_blocked and limited.samples == plain.samples
+  require plain.samples.map(sample => sample.mass).min() == plain.lightest_dummy
+  require plain.samples.map(sample => sample.mass).max() == plain.heaviest_dummy
+  claim if plan(limited, steps, max_top_up) fails _ {
+    not (plan(plain, steps, max_top_up) returns _)
+  }
+
+  claim if plan(plain, steps, max_top_up) returns without
+      and plan(limited, steps, max_top_up) returns given {
+    given.layout.dummy_count() <= without.layout.dummy_count()
+  }
+}
+
+pub proof fn a_named_top_up_gives_a_layout(job: Job, steps: Size, given: Mass?) {
+  claim if plan(job, steps, given) fails Refusal.no_layout(_, _, some(amount)) {
+    not (plan(job, steps, amount) fails _)
+  }
 }

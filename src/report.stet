@@ -58,7 +58,7 @@ fn limits_to_suggest(job: Job, given: Options) -> List<Text> {
   claim result.has("--empty-tube") == (has_spare_hole and given.empty_tube is none)
   claim result.has("--full-tube") == (has_spare_hole and given.full_tube is none)
 
-  if job.samples.size >= job.usable_holes() { return [] }
+  if not job.has_spare_hole() { return [] }
 
   var limits = List<Text>()
   if given.empty_tube is none { limits.push("--empty-tube") }
