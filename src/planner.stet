@@ -1,25 +1,13 @@
 // Runs the searches in order, and has their answer verified.
 import ./budget { Budget }
-import ./figures { Figure, add_up_to, combine }
+import ./figures { Figure }
 import ./job { Job, Mass }
-import ./layout { Layout, verify }
+import ./plan { Plan, Setback }
 import ./primes
-import ./search { Cost, Outcome }
+import ./search { Outcome }
 import ./separate
 import ./stacked
 import ./top_up
-
-// How the searches without dummies failed: they ruled out every layout, or one ran out of steps.
-pub type Setback = ruled_out | stopped_early
-
-pub type Plan {
-  pub readonly layout: Layout,
-  pub readonly figures: List<Figure>,
-  pub readonly setback: Setback?,  // This is none if the samples were placed as weighed at once.
-}
-  // The figures are the tubes, hole by hole. Each figure cancels out by its symmetry, so this shows
-  // that the tubes balance without relying on any polynomial.
-  claim add_up_to(@figures, @layout.masses)
 
 // `enough_top_up` is the least top-up that was found to give a layout.
 pub type Refusal =
@@ -81,12 +69,6 @@ fn is_unbeatable(found: Plan) -> Bool {
   cost = found.cost()
   cost.dummies == 0 and (cost.buffer == 0 or found.setback == :ruled_out)
 }
-
-fn Plan.cost(self) -> Cost {
-  Cost { dummies: @layout.dummy_count(), buffer: @layout.buffers.sum() }
-}
-
-fn Plan.widened(self, job: Job) -> Plan { Plan { ..self, layout: @layout.widened(job) } }
 
 // Runs the searches with just this job's dummy limits, in this order:
 // 1. The samples as weighed.
@@ -175,7 +157,7 @@ fn attempt(job: Job, steps: Size, max_top_up: Mass?) -> Plan {
   setback = setback_of(as_weighed, top_ups_alone, outcome)
   best = outcome.best
     else fail Refusal.no_layout(setback, outcome.is_finished, least_top_up(job, max_top_up, steps))
-  Plan { ..best, setback }
+  best.with_setback(setback)
 }
 
 fn should_try_dummies(job: Job, as_weighed: Outcome<Plan>, top_ups_alone: Outcome<Plan>) -> Bool {
@@ -215,54 +197,10 @@ fn setback_of(
   if is_ruled_out { :ruled_out } else { :stopped_early }
 }
 
-// Turns the plan clockwise until the first sample is in `hole`, unless a blocked hole is in the
-// way.
-pub fn Plan.starting_at(self, hole: Size) -> Plan {
-  require hole < @layout.slots.size
-  spec holes = @layout.slots.size
-  claim result.layout.job == @layout.job and result.setback == @setback
-
-  // Every tube moves on as far as it takes to bring the first sample to the hole, with its mass and
-  // its buffer. If that would put one in a blocked hole, nothing moves.
-  claim result.layout.buffers == @layout.buffers
-  claim every start, first in @layout.slots {
-    if first == :sample(0) {
-      distance = if hole >= start { hole - start } else { holes - start + hole }
-      if layout.would_block(@layout, distance) {
-        result == self
-      } else {
-        layout.is_turned(@layout, distance, result.layout) and result.layout.slots[hole] == first
-      }
-    }
-  }
-
-  turn = @layout.turn_to(hole)
-  if @layout.obstacle(turn) is not none { return self }
-
-  turned = @layout.turned(turn)
-  moved = figures.turned(@layout.slots.size, @figures, turn)
-
-  // Each hole gets its figures and its mass from the same hole further back.
-  proof figures.still_add_up(@figures, @layout.masses, moved, turned.masses, turn)
-  Plan { layout: turned, figures: moved, setback: @setback }
-}
-
-// The plan for a layout that a search proposed. A flaw in it would be a bug in that search.
-fn verified(job: Job, figures: [Figure], buffers: [Int]) -> Plan {
-  claim result.layout.job == job and result.layout.buffers == buffers
-  claim result.figures == figures and result.setback is none
-
-  layout = verify(job, combine(job.holes(), figures), buffers) catch flaw {
-    panic("a search proposed a layout with this flaw: {flaw}")
-  }
-
-  Plan { layout, figures, setback: none }
-}
-
 // Has any layout verified that a search found for the samples as weighed.
 fn as_plan(job: Job, outcome: Outcome<List<Figure>>) -> Outcome<Plan> {
   figures = outcome.best else return Outcome { best: none, is_finished: outcome.is_finished }
-  Outcome { best: verified(job, figures, job.no_buffers()), is_finished: outcome.is_finished }
+  Outcome { best: Plan.verified(job, figures, job.no_buffers()), is_finished: outcome.is_finished }
 }
 
 fn dummies_to_beat(job: Job, outcome: Outcome<Plan>) -> Size {
@@ -286,7 +224,7 @@ fn search_with_top_ups(
   most = max_top_up else return Outcome { best: none, is_finished: true }
   outcome = top_up.search(job, most, max_dummies, steps)
   proposal = outcome.best else return Outcome { best: none, is_finished: outcome.is_finished }
-  best = verified(job, proposal.figures, proposal.buffers)
+  best = Plan.verified(job, proposal.figures, proposal.buffers)
   if best.layout.dummy_count() > max_dummies or best.layout.buffers.any(buffer => buffer > most) {
     panic("the search with top-ups went past its limits")
   }

@@ -1,5 +1,5 @@
 import random
-import ./figures { corners }
+import ./figures { combine, corners }
 import ./helpers { all_holes_but, best_topped_up, can_balance, enlarged, job_of, pulls_cancel }
 import ./job { max_holes }
 import ./search { verified_dummies }
@@ -300,7 +300,7 @@ test "tries the samples as weighed, then top-ups alone, and then dummies" {
   expect cost_of(plan(job_of(4, [10, 14, 20]), enough_steps, 4)) == (1, 4)
 }
 
-fn random_small_job(holes: Int, edit rng: random.Rng) -> Job {
+pub fn random_small_job(holes: Int, edit rng: random.Rng) -> Job {
   masses = List.filled_by(1 + rng.below(min(holes, 6)), _ => 1 + rng.below(12))
   job_of(holes, masses, List.filled_by(rng.below(holes / 3 + 1), _ => rng.below(holes)))
 }
@@ -394,32 +394,4 @@ test "a top-up that it names gives a layout, wherever the searches are cut short
   }
 
   expect named >= 100
-}
-
-test "a plan turns as a whole to start at any hole, or stays if a tube would be blocked" {
-  holes = each(2, 6, 8, 12, 15, 30)
-  var rng = random.new(holes), turned_count = 0
-  for _ in 0..100 {
-    before = plan(random_small_job(holes, edit rng), 10_000, Mass.of(rng.below(3))) catch _ {
-      continue
-    }
-
-    // Steps the tubes on a hole at a time, all the way round.
-    var slots = copy before.layout.slots
-    for _ in 0..holes {
-      slots.insert(0, slots.remove(holes - 1))
-      after = before.starting_at(slots.find(:sample(0)) else panic("there is a sample"))
-      if any hole, slot in slots { before.layout.job.is_blocked[hole] and slot != :empty } {
-        expect after == before
-        continue
-      }
-
-      expect after.layout.slots == slots and after.layout.buffers == before.layout.buffers
-      expect after.layout.job == before.layout.job and after.setback == before.setback
-      expect combine(holes, after.figures) == after.layout.masses
-      if slots == before.layout.slots { expect after == before } else { turned_count += 1 }
-    }
-  }
-
-  expect turned_count >= 20
 }

@@ -6,7 +6,8 @@ import ./figures { Figure, corners }
 import ./job { Grams, Job }
 import ./layout { Layout }
 import ./options { Options }
-import ./planner { Plan, Refusal, Setback }
+import ./plan { Plan, Setback }
+import ./planner { Refusal }
 import ./polynomial
 
 const line_width = 80.0
