@@ -7,10 +7,14 @@ import ./search { Cost }
 // How the searches without dummies failed: they ruled out every layout, or one ran out of steps.
 pub type Setback = ruled_out | stopped_early
 
+// Bringing the first sample to the hole `wanted` would have put a tube in the hole `obstacle`.
+pub data BlockedTurn { wanted: Size, obstacle: Size }
+
 pub type Plan {
   pub readonly layout: Layout,
   pub readonly figures: List<Figure>,
   pub readonly setback: Setback?,  // This is none if the samples were placed as weighed at once.
+  pub readonly blocked_turn: BlockedTurn? = none,
 }
   // The figures are the tubes, hole by hole. Each figure cancels out by its symmetry, so this shows
   // that the tubes balance without relying on any polynomial.
@@ -36,29 +40,35 @@ pub fn Plan.cost(self) -> Cost {
   Cost { dummies: @layout.dummy_count(), buffer: @layout.buffers.sum() }
 }
 
-// Turns the plan clockwise until the first sample is in `hole`, unless a blocked hole is in the
-// way.
+// Turns the plan clockwise until the first sample is in `hole`, or else records the blocked hole
+// that's in the way.
 pub fn Plan.starting_at(self, hole: Size) -> Plan {
   require hole < @layout.slots.size
   spec holes = @layout.slots.size
   claim result.layout.job == @layout.job and result.setback == @setback
 
   // Every tube moves on as far as it takes to bring the first sample to the hole, with its mass and
-  // its buffer. If that would put one in a blocked hole, nothing moves.
+  // its buffer. If that would put one in a blocked hole, nothing moves, and the plan says so.
   claim result.layout.buffers == @layout.buffers
   claim every start, first in @layout.slots {
     if first == :sample(0) {
       distance = if hole >= start { hole - start } else { holes - start + hole }
       if layout.would_block(@layout, distance) {
-        result == self
+        result.layout == @layout
+          and result.figures == @figures
+          and result.blocked_turn?.wanted == hole
       } else {
-        layout.is_turned(@layout, distance, result.layout) and result.layout.slots[hole] == first
+        layout.is_turned(@layout, distance, result.layout)
+          and result.layout.slots[hole] == first
+          and result.blocked_turn is none
       }
     }
   }
 
   turn = @layout.turn_to(hole)
-  if @layout.obstacle(turn) is not none { return self }
+  if @layout.obstacle(turn) is some(obstacle) {
+    return Plan { ..self, blocked_turn: BlockedTurn { wanted: hole, obstacle } }
+  }
 
   turned = @layout.turned(turn)
   moved = figures.turned(@layout.slots.size, @figures, turn)

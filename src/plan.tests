@@ -14,12 +14,16 @@ test "a plan turns as a whole to start at any hole, or stays if a tube would be 
     var slots = copy before.layout.slots
     for _ in 0..holes {
       slots.insert(0, slots.remove(holes - 1))
-      after = before.starting_at(slots.find(:sample(0)) else panic("there is a sample"))
-      if any hole, slot in slots { before.layout.job.is_blocked[hole] and slot != :empty } {
-        expect after == before
+      wanted = slots.find(:sample(0)) else panic("there is a sample")
+      after = before.starting_at(wanted)
+      clashes =
+        List.filled_by(holes, at => before.layout.job.is_blocked[at] and slots[at] != :empty)
+      if clashes.find(true) is some(obstacle) {
+        expect after == Plan { ..before, blocked_turn: BlockedTurn { wanted, obstacle } }
         continue
       }
 
+      expect after.blocked_turn is none
       expect after.layout.slots == slots and after.layout.buffers == before.layout.buffers
       expect after.layout.job == before.layout.job and after.setback == before.setback
       expect combine(holes, after.figures) == after.layout.masses

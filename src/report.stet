@@ -6,7 +6,7 @@ import ./figures { Figure, corners }
 import ./job { Grams, Job }
 import ./layout { Layout }
 import ./options { Options }
-import ./plan { Plan, Setback }
+import ./plan { BlockedTurn, Plan, Setback }
 import ./planner { Refusal }
 import ./polynomial
 
@@ -96,13 +96,13 @@ fn summary(plan: Plan, given: Options) -> Text {
     )
   }
 
-  // If the plan was turned, there's no turn left to make, and so nothing is in the way.
-  first = given.first else return text
-  if plan.layout.obstacle(plan.layout.turn_to(first - 1)) is some(hole) {
-    text.add("Not turned: --first {first} would put a tube in hole {hole + 1}, which is blocked.\n")
-  }
-
+  if plan.blocked_turn is some(turn) { text.add(blocked_turn_line(turn)) }
   text
+}
+
+fn blocked_turn_line(turn: BlockedTurn) -> Text {
+  "Not turned: --first {turn.wanted + 1} would put a tube in hole {turn.obstacle + 1}, which is "
+    + "blocked.\n"
 }
 
 // Samples are numbered in the order that they were given, and dummies around the ring.
