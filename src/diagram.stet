@@ -1,7 +1,7 @@
 // Draws the rotor from above, with hole 1 at the top and the numbers running clockwise.
 import math { tau }
 
-const line_width = 80
+pub const line_width = 80  // The report wraps its long lines to this too.
 
 // A circle's radius, in columns. The largest still fits the line with a label on each side.
 const min_radius = 10

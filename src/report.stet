@@ -1,7 +1,7 @@
 // Puts a plan, or the reason that there's none, into words.
 import unicode
 import unicode/wrapping
-import ./diagram
+import ./diagram { line_width }
 import ./figures { Figure, corners }
 import ./job { Grams, Job }
 import ./layout { Layout }
@@ -9,8 +9,6 @@ import ./options { Options }
 import ./plan { BlockedTurn, Plan, Setback }
 import ./planner { Refusal }
 import ./polynomial
-
-const line_width = 80.0
 
 pub fn plan_text(plan: Plan, given: Options) -> Text {
   holes = plan.layout.slots.size
@@ -30,21 +28,24 @@ pub fn refusal_text(job: Job, refusal: Refusal, given: Options) -> Text {
       "the rotor has {usable}, which is too few for {job.samples.size.with_noun("sample")}"
     }
     :no_layout(setback, is_finished, enough_top_up) => {
-      advice = if is_finished and setback is :ruled_out {
-        load_advice(job, given)
-      } else if given.can_raise_effort() {
-        "A higher --effort may find one, or try fewer samples, or even out their masses."
-      } else if setback is :ruled_out {
-        "The search with dummies stopped at its limit. {load_advice(job, given)}"
-      } else {
-        load_advice(job, given)
-      }
-
+      advice = refusal_advice(job, given, setback, is_finished)
       text = "found no balanced layout, even with dummies. {setback_text(setback)} {advice}"
       amount = enough_top_up else return text
       "{text} It balances with --top-up {Grams.units(amount).text()}."
     }
   }
+}
+
+fn refusal_advice(job: Job, given: Options, setback: Setback, is_finished: Bool) -> Text {
+  has_stopped = setback is :stopped_early or not is_finished
+  if has_stopped and given.can_raise_effort() {
+    return "A higher --effort may find one, or try fewer samples, or even out their masses."
+  }
+
+  // An early stop always has to show, and the setback only tells of the search without dummies.
+  is_untold = has_stopped and setback is :ruled_out
+  notice = if is_untold { "The search with dummies stopped at its limit. " } else { "" }
+  notice + load_advice(job, given)
 }
 
 fn load_advice(job: Job, given: Options) -> Text {
@@ -73,31 +74,38 @@ table setback_text(setback: Setback) -> Str {
 }
 
 fn summary(plan: Plan, given: Options) -> Text {
-  samples = plan.layout.job.samples.size.with_noun("sample")
-  count = plan.layout.dummy_count()
-  dummies = if count == 0 { "no dummies" } else { count.with_noun("dummy", "dummies") }
-  var text = "Balanced: {samples} and {dummies} in a rotor of {plan.layout.slots.size} holes.\n"
-  buffers = plan.layout.buffers.filter(buffer => buffer > 0)
-  if (count > 0 or buffers.size > 0) and plan.setback is some(setback) {
-    if count == 0 and setback is :stopped_early {
-      text.add("The search without top-ups stopped at its limit.\n")
-    } else {
-      text.add("{setback_text(setback)}\n")
-    }
-
-    if setback is :stopped_early and given.can_raise_effort() {
-      text.add("A higher --effort may find a layout that needs none.\n")
-    }
-  }
-
-  if buffers.size > 0 {
-    text.add(
-      "Top up {buffers.size.with_noun("sample")} with {grams(buffers.sum())} of buffer in all.\n"
-    )
-  }
-
+  var text = headline(plan.layout) + reason_lines(plan, given) + buffer_line(plan.layout.buffers)
   if plan.blocked_turn is some(turn) { text.add(blocked_turn_line(turn)) }
   text
+}
+
+fn headline(layout: Layout) -> Text {
+  samples = layout.job.samples.size.with_noun("sample")
+  count = layout.dummy_count()
+  dummies = if count == 0 { "no dummies" } else { count.with_noun("dummy", "dummies") }
+  "Balanced: {samples} and {dummies} in a rotor of {layout.slots.size} holes.\n"
+}
+
+// Says why there are dummies or buffer, if there are, and whether more effort may save them.
+fn reason_lines(plan: Plan, given: Options) -> Text {
+  setback = plan.setback else return ""
+  cost = plan.cost()
+  if cost.dummies == 0 and cost.buffer == 0 { return "" }
+
+  reason = if cost.dummies == 0 and setback is :stopped_early {
+    "The search without top-ups stopped at its limit."
+  } else {
+    setback_text(setback)
+  }
+
+  if setback is :ruled_out or not given.can_raise_effort() { return "{reason}\n" }
+  "{reason}\nA higher --effort may find a layout that needs none.\n"
+}
+
+fn buffer_line(buffers: [Int]) -> Text {
+  count = buffers.count(buffer => buffer > 0)
+  if count == 0 { return "" }
+  "Top up {count.with_noun("sample")} with {grams(buffers.sum())} of buffer in all.\n"
 }
 
 fn blocked_turn_line(turn: BlockedTurn) -> Text {
@@ -197,6 +205,6 @@ fn check_text(holes: Int) -> Text {
 fn grams(milligrams: Int) -> Text { "{Grams.units(milligrams).text()} g" }
 
 fn wrapped(text: Str, indent: Str) -> Text {
-  rows = wrapping.at_spaces(text, line_width - F64(indent.size), word => F64(word.size))
+  rows = wrapping.at_spaces(text, F64(line_width - indent.size), word => F64(word.size))
   rows.map(row => "{indent}{row}\n").join("")
 }
