@@ -6,7 +6,7 @@ pub type Name = Text where slip_in(it) is none
 // What else a name could have been meant as.
 pub type Slip = several_samples | count | option(long_name: Text)
 
-// The long names of the options that take a value.
+// The long names of the options that take a value. options.tests checks them against `Options`.
 const option_names: List<Text> = ["blocked", "empty-tube", "full-tube", "top-up", "effort", "first"]
 
 const digits = ascii_set("0123456789")

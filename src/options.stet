@@ -9,6 +9,10 @@ type HoleCount = Int where 2 <= it <= max_holes, "has to be from 2 to 1000"
 type Effort = Int where 1 <= it <= max_effort, "has to be from 1 to 100"
 type Batches = List<Text> where it.size > 0
 
+// A new option also needs a case in `Word`, below, and if it takes a value, its long name in
+// `option_names` in names.stet. The first test in options.tests fails until it has them, and says
+// which is missing. The comments on `Options` and its fields are the text of --help.
+
 // Places sample tubes around a centrifuge rotor so that their weights cancel exactly.
 pub data Options {
   holes: HoleCount,  // how many holes the rotor has
@@ -33,7 +37,7 @@ pub Options is cli.Cli {
 }
 
 // Options doesn't say what order things were typed in, so the command line is read again as a list
-// of these. Each option needs a case here too.
+// of these, with a case for each option.
 type Word =
   | operand(Text)
   | blocked(Text)

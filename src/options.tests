@@ -1,5 +1,34 @@
 import ./names { Name }
 
+// The options that --help lists, each as its names and then any word for its value.
+fn listed_options() -> List<List<Text>> {
+  _ = cli.parse<Options>("rotor", ["--help"]) catch e {
+    usages = e.help.map(line => "{line}".trim().cut_text("  ").0.replace(",", ""))
+    return usages
+      .filter(usage => usage.starts_with("-") and usage != "-h --help")
+      .map(usage => usage.words().map(word => "{word}"))
+  }
+
+  panic("--help wasn't taken for a request for help")
+}
+
+test "every option is in Word, and in option_names if it takes a value" {
+  expect listed_options().has(["-b", "--blocked", "LIST"])
+  for words in listed_options() {
+    spellings = words.filter(word => word.starts_with("-"))
+    takes_value = spellings.size < words.size
+    for spelling in spellings {
+      _ = cli.parse<CommandLine>("rotor", [spelling[..], "1"]) catch _ {
+        panic("add {spelling} to Word in options.stet, or giving it will panic")
+      }
+
+      if takes_value and spelling.strip_prefix("--") is some(name) and Name.of(name) is not none {
+        panic("add {name} to option_names in names.stet, or {name}=1 will pass for a sample")
+      }
+    }
+  }
+}
+
 fn job_from(samples: Str, blocked: List<Text> = []) -> Job {
   Options { holes: 4, samples: samples.words().map(word => "{word}"), blocked }.job()
 }
