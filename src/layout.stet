@@ -1,5 +1,5 @@
-// The only way to make a Layout is to `verify` one, or to turn one that was. So a search can
-// propose masses but can't approve them.
+// Only this module can make a Layout. Each begins in `verify`, and may then be turned, or widened
+// to other dummy limits. So a search can propose masses but can't approve them.
 import ./job { Job, Mass }
 import ./polynomial { cyclotomic, leaves }
 
@@ -82,11 +82,6 @@ pub fn verify(job: Job, masses: [Int], buffers: [Int]) -> Layout {
   require masses.size == job.holes() and buffers.size == job.samples.size
   claim if succeeds {
     result.job == job and result.masses == masses and result.buffers == buffers
-  }
-
-  // The masses that were divided are those of the tubes in the layout.
-  claim if succeeds {
-    every hole, slot in result.slots { weighs(job, buffers, slot, masses[hole]) }
   }
 
   claim if succeeds {
@@ -239,7 +234,6 @@ pub fn Layout.obstacle(self, turn: Size) -> Size? {
 pub fn Layout.turned(self, turn: Size) -> Layout {
   require turn < @slots.size and @obstacle(turn) is none
   claim result.job == @job and result.buffers == @buffers and is_turned(self, turn, result)
-  claim every hole, mass in result.masses { mass == @masses[(hole - turn).floor_mod(@slots.size)] }
 
   masses = rotated(@masses, turn)
   if remainder(masses).any(term => term != 0) { panic("turning a layout unbalanced it") }

@@ -15,8 +15,8 @@ fn report_error(exit_code: u8, message: Str) -> u8 {
 }
 
 fn main() -> u8 {
-  // It plans the job and the top-up that the arguments give, with 20 million steps for each unit of
-  // --effort.
+  // It plans the job and the top-up that the arguments give, and passes on a limit of 20 million
+  // steps for each unit of --effort.
   claim before planner.plan(planned_job, steps, allowed) {
     any cli.parse<Options>(_, _) returned asked {
       steps == asked.effort * 20_000_000

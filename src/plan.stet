@@ -1,10 +1,11 @@
-// What the planner answers with: a layout, the figures that make it up, and why it was needed.
+// What the planner answers with: a layout, its figures, and the reason for any dummies or buffer.
 import ./figures { Figure, add_up_to, combine }
 import ./job { Job }
 import ./layout { Layout, verify }
 import ./search { Cost }
 
-// How the searches without dummies failed: they ruled out every layout, or one ran out of steps.
+// Why the samples weren't placed as weighed at once: every such layout was ruled out, or a search
+// without dummies ran out of steps. If they were, the plan has no setback.
 pub type Setback = ruled_out | stopped_early
 
 // Bringing the first sample to the hole `wanted` would have put a tube in the hole `obstacle`.
@@ -13,7 +14,7 @@ pub data BlockedTurn { wanted: Size, obstacle: Size }
 pub type Plan {
   pub readonly layout: Layout,
   pub readonly figures: List<Figure>,
-  pub readonly setback: Setback?,  // This is none if the samples were placed as weighed at once.
+  pub readonly setback: Setback?,
   pub readonly blocked_turn: BlockedTurn? = none,
 }
   // The figures are the tubes, hole by hole. Each figure cancels out by its symmetry, so this shows

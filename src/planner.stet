@@ -1,4 +1,4 @@
-// Runs the searches in order, and has their answer verified.
+// Decides which searches to run, in what order, and whose layout to take. `attempt` has the order.
 import ./budget { Budget }
 import ./figures { Figure }
 import ./job { Job, Mass }
@@ -9,25 +9,27 @@ import ./separate
 import ./stacked
 import ./top_up
 
-// `enough_top_up` is the least top-up that was found to give a layout.
+// `is_finished` is false if a search with dummies ran out of steps, and `enough_top_up` is the
+// least top-up that was found to give a layout.
 pub type Refusal =
   | too_many_samples
   | no_layout(setback: Setback, is_finished: Bool, enough_top_up: Mass?)
 
-// Whether every search so far has come back without a layout.
+// Whether every search of the samples as weighed has so far come back without a layout.
 spec fn has_found_nothing() -> Bool {
   (every separate.search returned found { found.best is none })
     and (every stacked.search returned found { found.best is none })
 }
 
-// `steps` is the limit for each search, and `max_top_up` the most buffer that a sample may get.
+// `steps` is the limit for each search, except that with top-ups on up to 100 holes, which has
+// none. `max_top_up` is the most buffer that a sample may get.
 //
 // Wider dummy limits give a search more to try, so it may run out of steps sooner. Any dummy within
 // the default limits is within the wider ones too, so this tries both, and takes the better plan.
 pub fn plan(job: Job, steps: Size, max_top_up: Mass? = none) -> Plan {
   claim if succeeds { result.layout.job == job }
 
-  // Its answer is one attempt's, so all that's claimed of those holds for it too.
+  // Its answer is one attempt's, whose job differs at most in its dummy limits.
   claim if succeeds {
     any attempt(tried, limit, allowed) returned made {
       tried.is_blocked == job.is_blocked
@@ -99,8 +101,8 @@ fn attempt(job: Job, steps: Size, max_top_up: Mass?) -> Plan {
       and (every buffer in result.layout.buffers { buffer == 0 })
   }
 
-  // The samples are only ruled out by a search that ran to its end, and it's only said to have
-  // stopped early if it did.
+  // The samples are only ruled out by a search that ran to its end, and an early stop is only
+  // reported if the search as weighed or the one with top-ups alone had one.
   claim if (succeeds and result.setback == :ruled_out)
       or fails Refusal.no_layout(:ruled_out, _, _) {
     search_without_dummies(job, steps) returned Outcome { best: none, is_finished: true }
@@ -134,7 +136,7 @@ fn attempt(job: Job, steps: Size, max_top_up: Mass?) -> Plan {
 
   claim if fails Refusal.no_layout(_, _, enough) { enough == least_top_up(job, max_top_up, steps) }
 
-  // Every search gets this job, and all of the steps.
+  // Every search gets this job, and any that counts its steps gets all of them.
   claim before separate.search(given, _, limit) { given == job and limit == steps }
   claim before stacked.search(given, _, _, limit) { given == job and limit == steps }
   claim before top_up.search(given, _, _, limit) { given == job and limit == steps }
@@ -185,8 +187,8 @@ fn try_dummies(
   dummies_alone.followed_by(search_with_top_ups(job, max_top_up, to_beat - 1, steps))
 }
 
-// A layout with no dummies only follows from the failure of the search as weighed. Dummies, or a
-// refusal, follow from that of the search with top-ups alone too.
+// Whether the searches that should have spared the user this outcome ran to their end. That's the
+// one as weighed, and for dummies or a refusal, the one with top-ups alone too.
 fn setback_of(
   as_weighed: Outcome<Plan>,
   top_ups_alone: Outcome<Plan>,
@@ -197,7 +199,7 @@ fn setback_of(
   if is_ruled_out { :ruled_out } else { :stopped_early }
 }
 
-// Has any layout verified that a search found for the samples as weighed.
+// Turns the figures that a search found for the samples as weighed, if any, into a verified plan.
 fn as_plan(job: Job, outcome: Outcome<List<Figure>>) -> Outcome<Plan> {
   figures = outcome.best else return Outcome { best: none, is_finished: outcome.is_finished }
   Outcome { best: Plan.verified(job, figures, job.no_buffers()), is_finished: outcome.is_finished }
@@ -233,7 +235,7 @@ fn search_with_top_ups(
 }
 
 // Bisects for the least top-up above a refused one that gives a layout. Each try is the very search
-// that `plan` would make before it refused that amount, so the answer works even if a try stops
+// that `attempt` would make before it refused that amount, so the answer works even if a try stops
 // early.
 fn least_top_up(job: Job, refused: Mass?, steps: Size) -> Mass? {
   claim if result is some(amount) {

@@ -113,7 +113,7 @@ fn blocked_turn_line(turn: BlockedTurn) -> Text {
     + "blocked.\n"
 }
 
-// Samples are numbered in the order that they were given, and dummies around the ring.
+// Samples are numbered in the order that they were given, and dummies clockwise from hole 1.
 fn tube_labels(layout: Layout) -> List<Text?> {
   var labels = List<Text?>(), dummies = 0
   for slot in layout.slots {
