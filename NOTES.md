@@ -54,7 +54,8 @@ None.
   end up equal take their holes in the order given, before any dummy. That's before any turn.
 
 **What a layout says**
-- Samples are S1, S2 and so on in the order given. Dummies are numbered after any turn.
+- Samples are S1, S2 and so on in the order given, and dummies D1, D2 and so on clockwise from hole
+  1, after any turn.
 - A layout with dummies or buffer says why the samples alone wouldn't do, and then the total of any
   buffer, which leaves out the dummies' water. One with neither gives no reason, whichever search
   found it.

@@ -1,10 +1,11 @@
 # rotor
 
-A command that places sample tubes around a centrifuge rotor so that their weights cancel exactly.
-It combines pairs, triangles and other regular figures, and verifies the layout by dividing the
-polynomial of its masses by the ring's cyclotomic polynomial. If it finds no layout of the samples
-alone, it tops them up with buffer if you allow that, and then adds water-filled dummy tubes.
+`rotor` tells you where to put your sample tubes in a centrifuge rotor so that their weights cancel
+exactly. It arranges them in *figures*, which are evenly spaced pairs, triangles and so on. If it
+can't balance the samples as you weighed them, it tops them up with buffer, if you allow that, and
+then adds water-filled dummy tubes.
 
+## Running it
 Build it with `stet build -o rotor`. Then give it the number of holes, and each filled tube's mass:
 
     $ ./rotor 12 liver=12.5 4x12.5 9.8 --blocked 2 --empty-tube 6
@@ -46,181 +47,109 @@ Build it with `stet build -o rotor`. Then give it the number of holes, and each 
 
 | Argument | Meaning |
 |-|-|
-| `HOLES` | From 2 to 1,000. Hole 1 is at the top, and the numbers run clockwise. |
-| `SAMPLE...` | Grams, to three decimals: `12.5`, `4x12.5` for four, `liver=12.5` or `liver=4x12.5`. |
-| `-b`, `--blocked 3,7` | Holes that can't be used. |
-| `--empty-tube GRAMS` | The least that a dummy may weigh, by default the lightest sample. With it, you're told how much water to add. |
-| `--full-tube GRAMS` | The most that a dummy may weigh, by default the heaviest sample. |
-| `--top-up GRAMS` | The most buffer that any one sample may get. Without it, none gets any. |
-| `--effort N` | Search up to N times as long, from 1 to 100. A hard load on a large rotor can take 4 seconds and 80 MB for each unit, so minutes and gigabytes at 100. |
-| `--first HOLE` | Turn the layout clockwise until S1 is in this hole, from 1 to `HOLES`. |
-
-Keep `HOLES` and the samples together. Options go before them, after them, or both, and a sample that
-comes after an option that follows `HOLES` is refused. That catches a space for the comma in
-`12 5 5 --blocked 3 7`. It can't catch it before `HOLES`: `-b 3 7 12 5 5` is a rotor of 7 holes,
-with samples of 12, 5 and 5 g.
-
-A sample's name is all that's before its last `=`. So that a slip can't lose a tube or make one up,
-a name is refused if it:
-- holds `=`, a comma or a line break, as in `liver=12.5,kidney=9.8`. Write `liver=12.5 kidney=9.8`.
-- begins with digits and then `x`, as in `3xliver=12.5`. Write `liver=3x12.5`.
-- is exactly the long name of an option that takes a value, with or without leading dashes, even
-  after `--`, as in `blocked=7`. Write `--blocked 7`, before any `--`.
-
-That also refuses honest names, such as `10xPBS`. Write those another way, such as `PBS10x`.
-
-Giving `--empty-tube` or `--full-tube` never costs you a layout or adds a dummy, compared with
-giving neither. It searches both with your limits and without, so it can take as long as both runs.
+| `HOLES` | The rotor has from 2 to 1,000 holes. Hole 1 is at the top, and they run clockwise. |
+| `SAMPLE...` | Give grams, to three decimals, as `12.5`, `4x12.5` for four, `liver=12.5` or `liver=4x12.5`. |
+| `-b`, `--blocked 3,7` | These holes can't be used. |
+| `--empty-tube GRAMS` | No dummy weighs less than this, and you're told how much water to add. The default is the lightest sample. |
+| `--full-tube GRAMS` | No dummy weighs more than this. The default is the heaviest sample. |
+| `--top-up GRAMS` | Any one sample may get up to this much buffer. Without the option, none gets any. |
+| `--first HOLE` | The finished layout is turned clockwise until S1 is in this hole. |
+| `--effort N` | It searches up to N times as long, where N is from 1 to 100. |
 
 It exits with 0 for a balanced layout, 1 if it found none, and 2 for a mistake in the arguments.
 If its output can't be written, it exits with 101, or with 141 for a closed pipe.
 
-## Topping up
-Weighed tubes seldom match. With `--top-up`, it can put them in separate figures, which share no
-hole, and bring every tube in a figure up to that figure's heaviest sample. The table has the final
-masses, and so do the figures and the check.
+### Topping up
+Weighed tubes seldom match. With `--top-up`, it can put them in *separate* figures, which share no
+hole, and bring every tube in a figure up to that figure's heaviest sample. The table then gives
+the final masses, and the buffer to add. Try `./rotor 4 50 liver=50.2 51 50.9 --top-up 0.2`.
 
-    $ ./rotor 4 50 liver=50.2 51 50.9 --top-up 0.2
-    Balanced: 4 samples and no dummies in a rotor of 4 holes.
-    The samples can't balance by themselves.
-    Top up 2 samples with 0.300 g of buffer in all.
-    ...
-    Hole  Tube      Mass  Contents
-       1  S1    50.200 g  sample: add 0.200 g of buffer
-       2  S3    51.000 g  sample
-       3  S2    50.200 g  liver
-       4  S4    51.000 g  sample: add 0.100 g of buffer
+Top-ups may go with dummies. It takes the fewest dummies, and then the least buffer in all, so the
+option only changes a layout if that saves a dummy. If you don't know how much to allow, leave it
+out. Where a top-up, or a larger one, would get a layout, the refusal ends with the least that would
+do for separate figures, as in "It balances with --top-up 0.200."
 
-It tries the samples as weighed, then top-ups alone, and then dummies, which may go with top-ups. It
-takes the fewest dummies, and then the least buffer in all that separate figures need, so the option
-only changes a layout if that saves a dummy.
+### Slips that it refuses
+So that a slip can't lose a tube or make one up, keep `HOLES` and the samples together, with options
+before or after them. `12 5 5 --blocked 3 7` is refused, since the 7 was probably meant for a hole.
 
-If you don't know how much to allow, leave the option out. Where `--top-up`, or a larger one, would
-get a layout, the refusal ends with the least that would do for separate figures, as in "It balances
-with --top-up 0.200."
+A sample's name is all that's before its last `=`, and these names are refused:
+- A name can't hold `=`, a comma or a line break. For `a=12.5,b=9.8`, write `a=12.5 b=9.8`.
+- It can't begin with digits and then `x`. For `3xliver=12.5`, write `liver=3x12.5`. This rules out
+  honest names such as `10xPBS` too, so write `PBS10x`.
+- It can't be the long name of an option that takes a value, with or without dashes, even after
+  `--`. For `blocked=7`, write `--blocked 7`, before any `--`.
 
-It never tops up for figures that share holes. Those may need less buffer, or balance a load that it
-refuses. `6 50 50.1 51 51.1 52 52.11 --top-up 0.01` is refused and names 0.110, though with 0.01 g
-added to the 52, it balances by figures that share holes.
+## Limits that you may meet
+- **On rotors such as 15, 21, 30 and 60 holes, it can miss a layout with dummies,** or use more than
+  it needs, at any effort. That's so wherever the hole count has two odd prime factors, since it
+  doesn't try every mass for a dummy there. This load is refused, though seven dummies balance it:
+  `15 11.192 11.337 10.912 11.071 11.538 11.13 10.688 10.736 --full-tube 11.745`.
+- **A search may stop at its limit,** and then miss a layout or use extra dummies. It usually says
+  so, or suggests a higher `--effort`. But a layout doesn't say when the search for fewer dummies
+  stopped.
+- **Effort is costly.** A hard load on a large rotor can take 4 seconds and 80 MB for each unit, so
+  minutes and gigabytes at 100. With `--empty-tube` or `--full-tube`, it searches both with your
+  limits and without, which can take as long as both runs.
+- **Top-ups are only for separate figures.** Figures that share holes may need less buffer or fewer
+  dummies, or balance a load that it refuses. `6 50 50.1 51 51.1 52 52.11 --top-up 0.01` is refused
+  and names 0.110, though it balances with 0.01 g added to the 52.
+- **Above 100 holes, the search with top-ups may stop early too.** It may then miss a layout, name
+  more than the least amount, or name none, and allowing less buffer may help.
+- **`--first` doesn't look for another layout.** Blocked holes don't turn, and if a tube would land
+  in one, you get the layout unturned, with a line that says so. It still exits with 0. Try another
+  hole.
+- **It can't catch a space for a comma before `HOLES`.** `-b 3 7 12 5 5` is a rotor of 7 holes, with
+  samples of 12, 5 and 5 g.
 
-On up to 100 holes, it finds the best layout of separate figures with top-ups, and the least amount
-for those, at any effort and whichever holes are blocked. So a larger `--top-up` never costs you a
-layout or adds a dummy. On larger rotors those searches may stop at their limit. Then it may miss a
-layout, name more than the least amount, or name none, and allowing less buffer may help.
+## What's proved, and what's only tested
+The proofs cover the layout or the refusal that it works out, in runs that don't crash. They don't
+cover the printing, and they don't show that a search finds a layout whenever there is one.
 
-## Choosing the first hole
-With `--first`, it finds the same layout as without, and then turns it clockwise until S1 is in that
-hole. Every tube moves on by the same number of holes, so nothing is mirrored or swapped. The
-diagram, the table and the figures give the new holes. Dummies are numbered clockwise from hole 1.
-
-    $ ./rotor 6 5 7 --first 3
-    ...
-    Hole  Tube     Mass  Contents
-       1  D1    7.000 g  dummy: add water until the tube weighs this
-       3  S1    5.000 g  sample
-       4  S2    7.000 g  sample
-       6  D2    5.000 g  dummy: add water until the tube weighs this
-
-Blocked holes don't turn. If a tube would land in one, you get the layout unturned, with a line that
-says so, and it still exits with 0. It doesn't look for another layout, so try another hole.
-
-    $ ./rotor 12 3x12.5 --blocked 2 --first 6
-    Balanced: 3 samples and no dummies in a rotor of 12 holes.
-    Not turned: --first 6 would put a tube in hole 2, which is blocked.
-    ...
-
-## How sure it is
-The proofs cover the layout or the refusal that it works out, in runs that end without a panic. They
-don't cover the printing. Nor do they show that a search finds a layout whenever there is one, so
-"can't balance by themselves" and the fewest dummies are only tested. Below, a search *fails* if it
-finds no layout, whether it finished or stopped at its limit.
-
-**Proved of your arguments**
-- The rotor has the holes that you gave, and just those that you listed are blocked.
-- A dummy's limits are the ones that you gave, or else your lightest and heaviest sample.
-- Every search gets your load, and 20 million steps for each unit of `--effort`. But on up to 100
-  holes, the search with top-ups has no limit, and never stops early.
-- Before any search, it looks for an option between `HOLES` and a sample, and finds one just when
-  there is one. That it then refuses the command is only tested.
-- Each sample's name has passed the check for slips. That this picks out just the names listed above
-  is only tested.
-- Once the arguments are accepted, it exits with 0 if it has a layout, and with 1 if it hasn't.
-
-Telling options from samples, and reading the masses, counts and names, are only tested.
-
-**Proved of a layout**
-- Each sample is in exactly one hole, and weighs what you gave plus its buffer. No hole has two
-  tubes.
-- The figures add up to the tube in every hole.
-- The remainder comes from dividing these very tubes' masses. That it divides by the right
-  polynomial for the rotor is only tested.
-- You only get buffer or dummies after the search with the samples as weighed has failed. With
-  `--top-up`, you only get dummies after the search with top-ups alone has failed too.
-- With `--empty-tube`, `--full-tube` or both, it has no more dummies than with neither.
-- Without `--first`, nothing is turned. With it, S1 ends up in that hole, and every tube moves on by
-  the same number of holes, with its mass and its buffer. But if that would put a tube in a blocked
-  hole, nothing moves.
-
-**Proved of a refusal**
-- Samples that fit in the usable holes are only refused after every search has failed: as weighed,
-  with as many dummies as could fit, and with any top-ups that you allowed.
-- If it rules out the samples by themselves and no usable hole is left, it records no early stop,
-  which is what advice on `--effort` goes by.
-- A load that gets a layout without `--top-up` is never refused with it.
-- A load that gets a layout with neither dummy limit is never refused with one or both, so long as
-  your samples are within them.
-- If it names a top-up, that's more than you gave, and the same load isn't refused with it. That
-  it's the least for separate figures, and that one is named at all, are only tested.
-- It only picks dummy limits to suggest that you left out, and none unless a dummy could fit.
-
-**Proved of a search that stops early**
-- It only concludes that the samples can't balance by themselves if the search as weighed reported
-  that it had finished, with every shape of figure allowed. Listing those shapes is only tested.
-- If the search with top-ups alone stops early, a refusal or a layout with dummies records that. A
-  refusal also records whether the searches with dummies finished.
-- With `--empty-tube` or `--full-tube`, a layout records that of the searches that led to it, and a
-  refusal of those with your limits.
-
-**Checked on every run.** It's proved that no layout gets past these checks. If one of them failed,
-the run would end in a panic.
-- The remainder of the tubes' masses is exactly zero, and is again after a turn.
-- Each figure's corners are evenly spaced around the whole rotor. Since the figures add up to the
-  tubes, that's a second reason why they balance, which needs no polynomial.
+**These are checked on every run.** It's proved that no layout gets past the checks, and the program
+would crash sooner than print one that failed.
+- The tubes balance, both before and after a turn. The polynomial of their masses leaves a remainder
+  of exactly zero when it's divided by the rotor's cyclotomic polynomial.
+- Each figure's corners are evenly spaced around the whole rotor.
 - Every sample has a hole, no blocked hole is used, and each dummy is within its limits.
-- A layout from the search without dummies has none.
-- No sample gets buffer without `--top-up`, or more than it allows. None is taken out, and no sample
-  ends up heavier than the heaviest.
-- A layout with top-ups has no more dummies than the one that you'd get without the option.
+- No sample gets more buffer than you allowed, has any taken out, or ends up heavier than the
+  heaviest. A layout with top-ups has no more dummies than you'd get without the option.
 
-**Only tested**
-- The primes and the cyclotomic polynomial, for every number of holes up to 1,000, and that a zero
-  remainder means balance, against trigonometry.
-- That the search finds layouts, and that "can't balance by themselves" is true.
-  - It's compared with trying everything, for up to five samples on up to 18 holes, and with Sivek's
-    theorem for equal tubes on up to 100.
-  - On every rotor, it has to find the largest figure laid over each of the others, and its rule for
-    which masses balance has to agree with the cyclotomic polynomial.
-  - It mustn't rule out random layouts that are known to balance, on up to 420 holes, or tubes that
-    hold no whole figure, on up to 840. Nor may it once it has run out of steps.
-- That separate figures are preferred, and how few dummies are used. Random balanced loads lose some
-  tubes, on ten rotors of 6 to 24 holes, and a search that finishes may need no more than were lost.
-- That the layout with top-ups is the best of separate figures, has them in the right order, and
-  only replaces another if it saves a dummy, and that a refusal names the least top-up for those.
-  - The search is compared with trying everything, for up to six samples on every rotor of up to 100
-    holes. The whole command is too, for up to seven samples on up to 15 holes.
-  - test/top_ups.py compares it with a slower model, on nearly full rotors of 24 to 100 holes.
-  - On hard loads, on every rotor of up to 100 holes, allowing more buffer mustn't cost a layout or
-    add a dummy.
-- All that's printed. The tests read the diagram, the table and the figures back, and check them
-  against each other and the arguments. With `--first`, they're compared with the printout without
-  it, renumbered.
-- That a higher `--effort` is never suggested at 100. The wording is tried at every effort.
-  slow/highest_effort.sh, which the gate doesn't run, takes real searches to their limit at 100.
+**These are proved.**
+- It plans for the holes, blocked holes, dummy limits, top-up and effort that it read from your
+  arguments. It then exits with 0 if it has a layout, and with 1 if it hasn't.
+- No sample is in two holes, no hole has two tubes, and each sample weighs what was read plus its
+  buffer. The figures add up to the tube in every hole, which is a second reason why they balance.
+- You only get buffer or dummies after the search with the samples as weighed has found nothing.
+  With `--top-up`, you only get dummies after top-ups alone have found nothing too.
+- Samples that fit in the rotor are only refused after it has searched as weighed, with any top-ups
+  that you allowed, and with as many dummies as could fit.
+- It only concludes that the samples can't balance by themselves if the search as weighed has
+  reported that it finished.
+- Giving `--top-up` never costs you a layout. On up to 100 holes, its search never stops early.
+- If a refusal names a top-up, that's more than you gave, and the load isn't refused with it.
+- Giving `--empty-tube` or `--full-tube` never costs you a layout or adds a dummy, compared with
+  giving neither, so long as your samples are within them.
+- `--first` puts S1 in that hole, and moves every tube on by the same number of holes, with its mass
+  and its buffer. If that would put a tube in a blocked hole, or without the option, nothing moves.
 
-The dummies are the fewest that the search found. There may be a layout with fewer, or one where it
-found none, if it ran out of steps, if that takes top-ups in figures that share holes, or if the
-hole count has two odd prime factors, as 15, 21, 30 and 60 do. A layout doesn't say when the search
-for fewer dummies ran out of steps. And on those rotors it doesn't try every mass for a dummy,
-whatever the `--effort`. This load is refused, though seven dummies balance it:
+**These are only tested.**
+- It finds a layout when there is one, and "can't balance by themselves" is true. The tests try
+  everything for up to five samples on up to 18 holes, and use layouts that are known to balance on
+  larger rotors.
+- It uses the fewest dummies, and prefers separate figures. The tests take tubes out of balanced
+  loads on 6 to 24 holes, and a search that finishes mustn't need more dummies than were taken out.
+- On up to 100 holes, its top-ups are the best for separate figures and a refusal names the least
+  amount, so allowing more buffer never costs a layout or adds a dummy. The tests try everything for
+  up to six samples, and compare nearly full rotors with a slower model.
+- It divides by the right polynomial, which is tested for every rotor. Trigonometry confirms that a
+  zero remainder means balance.
+- It reads your masses, counts and names correctly, and refuses the slips above.
+- What it prints is what it worked out, and its advice fits. The tests read the diagram, the table
+  and the figures back, and check them against each other and the arguments.
 
-    ./rotor 15 11.192 11.337 10.912 11.071 11.538 11.13 10.688 10.736 --full-tube 11.745
+## Changing it
+NOTES.md has the rules that a change has to keep. The order of the searches is in `attempt`, in
+src/planner.stet, and the tests of the whole command are in src/command, by subject. Check a change
+with `stet prove --thorough` and `stet test --thorough --scripts`. Those leave out
+slow/highest_effort.sh, which takes real searches to their limit at `--effort 100`.
